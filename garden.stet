@@ -3,8 +3,25 @@
 // A panic would cost the app its handle.
 must only panic explicitly
 
-import ./src/action { Action, comes_before }
+import ./src/action { Action, Day, Deed, Gardener, PlantId, comes_before }
+import ./src/bed { Bed, Place }
 import ./src/log { ActionLog }
+import ./src/replay { replay }
+import ./src/seed { Seed }
+
+// A plant as the app draws it.
+pub data Plant { id: PlantId, place: Place }
+
+// Why a gardener can't do something. Nothing is recorded then.
+pub type Refusal = no_turns_left
+
+Refusal is Shown {
+  fn text(self) -> Text {
+    match self {
+      :no_turns_left => "that day's last turn has been used"
+    }
+  }
+}
 
 // One device's copy of the garden. It holds only the actions, and works out the rest when asked.
 pub type Garden { log: ActionLog }
@@ -33,6 +50,36 @@ export fn Garden.actions(self) -> List<Action> {
   claim every action: Action { result.has(action) == @knows(action) }
 
   @log.actions
+}
+
+// Sows a seed, and returns the action to send to the other device.
+export fn Garden.plant(edit self, gardener: Gardener, today: Day, bed: Bed, seed: Seed) -> Action
+    fails Refusal {
+  @record(gardener, today, :plant(bed, seed))
+}
+
+// The plants as they are after a day's actions, oldest first. The day may be past or still to come.
+export fn Garden.plants(self, today: Day) -> List<Plant> {
+  // Every planting is kept.
+  claim every action in @log.actions {
+    if action.day <= today and action.deed is :plant(bed, seed) {
+      result.any(plant => plant.id == action.sown(bed, seed))
+    }
+  }
+
+  // No two plants share a bed or a pot.
+  claim every j in 0..result.size {
+    every i in 0..j { result[i].place != result[j].place }
+  }
+
+  replay(@log.actions, today).plants.map(plant => Plant { id: plant.id, place: plant.place })
+}
+
+fn Garden.record(edit self, gardener: Gardener, day: Day, deed: Deed) -> Action fails Refusal {
+  turn = @log.next_turn(day) else fail :no_turns_left
+  action = Action { day, turn, gardener, deed }
+  @log.add(action)
+  action
 }
 
 spec fn Garden.knows(self, action: Action) -> Bool { @log.actions.has(action) }

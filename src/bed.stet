@@ -11,3 +11,15 @@ pub type Row = Int where 0 <= it < rows
 
 // A spot for one plant, counted from 0 at the top left.
 pub data Bed { column: Column, row: Row }
+
+// Every bed, in reading order, which is how ties between beds are settled.
+pub const all_beds: List<Bed> =
+  List.filled_by(columns * rows, at => Bed { column: at % columns, row: at / columns })
+
+// The number of steps up, down, left or right from one bed to the other.
+pub fn Bed.distance(self, other: Bed) -> Int {
+  (@column - other.column).abs() + (@row - other.row).abs()
+}
+
+// Where a plant stands. Pots are numbered from 0, and never run out.
+pub type Place = bed(Bed) | pot(Int)

@@ -1,7 +1,7 @@
 // The set of actions that a device knows of. It has just one representation, so that nothing that's
 // worked out from it can depend on how the actions arrived.
 
-import ./action { Action, comes_before }
+import ./action { Action, Day, Turn, comes_before }
 
 pub type ActionLog { pub readonly actions: List<Action> }
   claim @actions.strictly_sorted(comes_before)
@@ -18,4 +18,11 @@ pub fn ActionLog.add(edit self, action: Action) {
 
   at = @actions.partition_point(known => comes_before(known, action))
   if @actions.get(at) != action { @actions.insert(at, action) }
+}
+
+// The turn after all that's known of a day, by either gardener, so that an action is replayed after
+// the ones that its gardener had seen. It's none if the last turn has been used.
+pub fn ActionLog.next_turn(self, day: Day) -> Turn? {
+  latest = @actions.last_where(action => action.day == day) else return 0
+  latest.turn.checked_add(1)
 }

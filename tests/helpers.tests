@@ -1,5 +1,5 @@
-import ../garden { Garden }
-import ../src/action { Action }
+import ../garden { Garden, Plant }
+import ../src/action { Action, Day, Gardener, PlantId }
 import ../src/bed { Bed, Column, Row }
 import ../src/seed { Seed }
 
@@ -12,4 +12,19 @@ pub fn garden_of(actions: [Action]) -> Garden {
   var garden = Garden.new()
   garden.receive(actions)
   garden
+}
+
+// Delivers everything, both ways.
+pub fn exchange(edit ours: Garden, edit theirs: Garden) {
+  ours.receive(theirs.actions())
+  theirs.receive(ours.actions())
+}
+
+// Sows a seed, and returns its plant's name.
+pub fn sow(edit garden: Garden, gardener: Gardener, day: Day, bed: Bed, seed: Seed) -> PlantId {
+  garden.plant(gardener, day, bed, seed).sown(bed, seed)
+}
+
+pub fn look_at(garden: Garden, day: Day, id: PlantId) -> Plant {
+  garden.plants(day).first_where(plant => plant.id == id) else panic("the plant is missing")
 }
