@@ -5,19 +5,21 @@ must only panic explicitly
 
 import ./src/action { Action, Day, Deed, Gardener, PlantId, comes_before }
 import ./src/bed { Bed, Place }
+import ./src/growth { Stage }
 import ./src/log { ActionLog }
 import ./src/replay { replay }
 import ./src/seed { Seed }
 
 // A plant as the app draws it.
-pub data Plant { id: PlantId, place: Place }
+pub data Plant { id: PlantId, place: Place, stage: Stage, is_damp: Bool }
 
 // Why a gardener can't do something. Nothing is recorded then.
-pub type Refusal = no_turns_left
+pub type Refusal = no_such_plant | no_turns_left
 
 Refusal is Shown {
   fn text(self) -> Text {
     match self {
+      :no_such_plant => "that plant isn't in the garden"
       :no_turns_left => "that day's last turn has been used"
     }
   }
@@ -58,6 +60,13 @@ export fn Garden.plant(edit self, gardener: Gardener, today: Day, bed: Bed, seed
   @record(gardener, today, :plant(bed, seed))
 }
 
+// Waters one of today's plants, and returns the action to send to the other device.
+export fn Garden.water(edit self, gardener: Gardener, today: Day, id: PlantId) -> Action
+    fails Refusal {
+  if not @plants(today).any(plant => plant.id == id) { fail :no_such_plant }
+  @record(gardener, today, :water(id))
+}
+
 // The plants as they are after a day's actions, oldest first. The day may be past or still to come.
 export fn Garden.plants(self, today: Day) -> List<Plant> {
   // Every planting is kept.
@@ -72,7 +81,12 @@ export fn Garden.plants(self, today: Day) -> List<Plant> {
     every i in 0..j { result[i].place != result[j].place }
   }
 
-  replay(@log.actions, today).plants.map(plant => Plant { id: plant.id, place: plant.place })
+  replay(@log.actions, today).plants.map(plant => Plant {
+    id: plant.id,
+    place: plant.place,
+    stage: plant.growth.stage,
+    is_damp: plant.growth.is_damp(),
+  })
 }
 
 fn Garden.record(edit self, gardener: Gardener, day: Day, deed: Deed) -> Action fails Refusal {

@@ -2,8 +2,9 @@
 
 import ./action { Gardener, PlantId }
 import ./bed { Bed, Place, all_beds }
+import ./growth { Growth }
 
-pub data Occupant { id: PlantId, place: Place }
+pub data Occupant { id: PlantId, place: Place, growth: Growth }
 
 // Plants are listed oldest first, and are never removed.
 pub type Plot { pub readonly plants: List<Occupant>, pots_used: Int }
@@ -18,7 +19,7 @@ pub fn Plot.new() -> Plot { Plot { plants: [], pots_used: 0 } }
 
 pub spec fn Plot.holds(self, id: PlantId) -> Bool { @plants.any(plant => plant.id == id) }
 
-// Adds a gardener's planting. If its bed is taken, one of the two plants moves.
+// Adds a gardener's planting, and waters it in. If its bed is taken, one of the two plants moves.
 pub fn Plot.sow(edit self, gardener: Gardener, id: PlantId) {
   claim @holds(id)
   claim every plant in old @plants { @holds(plant.id) }
@@ -30,8 +31,21 @@ pub fn Plot.sow(edit self, gardener: Gardener, id: PlantId) {
     if gives_way(@plants[at].id, gardener) { @plants[at].place = spare } else { place = spare }
   }
 
-  @plants.push(Occupant { id, place })
+  var growth = Growth.new()
+  growth.water()
+  @plants.push(Occupant { id, place, growth })
 }
+
+pub fn Plot.water(edit self, id: PlantId) {
+  // The watering may have arrived ahead of the planting. It counts once that comes.
+  if @find(id) is some(at) { @plants[at].growth.water() }
+}
+
+pub fn Plot.pass_night(edit self) {
+  for edit plant in @plants { plant.growth.pass_night(plant.id.seed.species) }
+}
+
+pub fn Plot.find(self, id: PlantId) -> Int? { @plants.find_where(plant => plant.id == id) }
 
 // Nobody pushes out what the other person sowed. Other plants make room, or a garden whose beds had
 // filled up could never change again.

@@ -1,6 +1,7 @@
 // Works out the garden's history from its actions, always from the beginning.
 
 import ./action { Action, Day }
+import ./growth { damp_nights }
 import ./plot { Plot }
 
 // The garden after today's actions. Those that are dated later wait for their day.
@@ -11,11 +12,27 @@ pub fn replay(actions: [Action], today: Day) -> Plot {
     }
   }
 
-  var plot = Plot.new()
+  var plot = Plot.new(), day: Day = 0
   for action in actions {
     if action.day > today { continue }
-    if action.deed is :plant(bed, seed) { plot.sow(action.gardener, action.sown(bed, seed)) }
+    pass_nights(edit plot, day, action.day)
+    day = action.day
+    apply(edit plot, action)
   }
 
+  pass_nights(edit plot, day, today)
   plot
+}
+
+fn apply(edit plot: Plot, action: Action) {
+  match action.deed {
+    :plant(bed, seed) => plot.sow(action.gardener, action.sown(bed, seed))
+    :water(id) => plot.water(id)
+    :pick(_) => {}
+  }
+}
+
+// Nothing changes once all of the soil is dry, so a long silence or a wild date costs no time.
+fn pass_nights(edit plot: Plot, from: Day, to: Day) {
+  for _ in Int(from)..min(Int(to), Int(from) + damp_nights) { plot.pass_night() }
 }
