@@ -3,23 +3,29 @@
 // A panic would cost the app its handle.
 must only panic explicitly
 
-import ./src/action { Action, Day, Deed, Gardener, PlantId, comes_before }
+import ./src/action { Action, Day, Deed, Gardener, PlantId, Turn, comes_before }
 import ./src/bed { Bed, Place }
 import ./src/growth { Stage }
 import ./src/log { ActionLog }
 import ./src/replay { replay }
 import ./src/seed { Seed }
 
+part laws
+
 // A plant as the app draws it.
 pub data Plant { id: PlantId, place: Place, stage: Stage, is_damp: Bool }
 
+// A flower in a basket. `day` and `turn` say when it was picked, and `plant.seed` how it looks.
+pub data Flower { day: Day, turn: Turn, plant: PlantId }
+
 // Why a gardener can't do something. Nothing is recorded then.
-pub type Refusal = no_such_plant | no_turns_left
+pub type Refusal = no_such_plant | not_open | no_turns_left
 
 Refusal is Shown {
   fn text(self) -> Text {
     match self {
       :no_such_plant => "that plant isn't in the garden"
+      :not_open => "that plant has no open flower"
       :no_turns_left => "that day's last turn has been used"
     }
   }
@@ -27,6 +33,10 @@ Refusal is Shown {
 
 // One device's copy of the garden. It holds only the actions, and works out the rest when asked.
 pub type Garden { log: ActionLog }
+  // No call forgets an action, and so none loses a planting or a picked flower.
+  claim every pub method {
+    every action in old @log.actions { @knows(action) }
+  }
 
 // A garden in which nothing has been done yet.
 export fn Garden.new() -> Garden {
@@ -63,8 +73,32 @@ export fn Garden.plant(edit self, gardener: Gardener, today: Day, bed: Bed, seed
 // Waters one of today's plants, and returns the action to send to the other device.
 export fn Garden.water(edit self, gardener: Gardener, today: Day, id: PlantId) -> Action
     fails Refusal {
-  if not @plants(today).any(plant => plant.id == id) { fail :no_such_plant }
+  _ = @look_up(today, id)
   @record(gardener, today, :water(id))
+}
+
+// Picks a flower that's open today, and returns the action to send to the other device.
+export fn Garden.pick(edit self, gardener: Gardener, today: Day, id: PlantId) -> Action
+    fails Refusal {
+  if @look_up(today, id).stage != :open { fail :not_open }
+  @record(gardener, today, :pick(id))
+}
+
+// All that a gardener has picked, oldest first. It doesn't depend on the date or on the replay.
+export fn Garden.basket(self, gardener: Gardener) -> List<Flower> {
+  claim every flower: Flower {
+    result.has(flower)
+      == @knows(Action { day: flower.day, turn: flower.turn, gardener, deed: :pick(flower.plant) })
+  }
+
+  @log.actions.filter_map(action => {
+    :pick(plant) = action.deed else return none
+    if action.gardener == gardener {
+      Flower { day: action.day, turn: action.turn, plant }
+    } else {
+      none
+    }
+  })
 }
 
 // The plants as they are after a day's actions, oldest first. The day may be past or still to come.
@@ -89,6 +123,10 @@ export fn Garden.plants(self, today: Day) -> List<Plant> {
   })
 }
 
+fn Garden.look_up(self, today: Day, id: PlantId) -> Plant fails Refusal {
+  @plants(today).first_where(plant => plant.id == id) else fail :no_such_plant
+}
+
 fn Garden.record(edit self, gardener: Gardener, day: Day, deed: Deed) -> Action fails Refusal {
   turn = @log.next_turn(day) else fail :no_turns_left
   action = Action { day, turn, gardener, deed }
@@ -97,12 +135,3 @@ fn Garden.record(edit self, gardener: Gardener, day: Day, deed: Deed) -> Action 
 }
 
 spec fn Garden.knows(self, action: Action) -> Bool { @log.actions.has(action) }
-
-// The two gardens are then the same value, so every question about them has the same answer.
-pub proof fn same_actions_make_the_same_garden(ours: Garden, theirs: Garden) {
-  require every action: Action { ours.knows(action) == theirs.knows(action) }
-
-  claim identical(ours, theirs)
-
-  same_members_sorted(ours.log.actions, theirs.log.actions, comes_before)
-}

@@ -21,6 +21,11 @@ pub fn Growth.is_damp(self) -> Bool { @damp_for > 0 }
 
 pub fn Growth.water(edit self) { @damp_for = damp_nights }
 
+// The plant stays, and can flower again.
+pub fn Growth.cut_flower(edit self) {
+  if @stage == :open { @stage = :leafy }
+}
+
 pub fn Growth.pass_night(edit self, species: Species) {
   if not @is_damp() { return }
   @damp_for -= 1

@@ -41,6 +41,11 @@ pub fn Plot.water(edit self, id: PlantId) {
   if @find(id) is some(at) { @plants[at].growth.water() }
 }
 
+// Late news may leave no flower to cut. The picker keeps theirs, since baskets aren't replayed.
+pub fn Plot.pick(edit self, id: PlantId) {
+  if @find(id) is some(at) { @plants[at].growth.cut_flower() }
+}
+
 pub fn Plot.pass_night(edit self) {
   for edit plant in @plants { plant.growth.pass_night(plant.id.seed.species) }
 }

@@ -28,7 +28,7 @@ fn apply(edit plot: Plot, action: Action) {
   match action.deed {
     :plant(bed, seed) => plot.sow(action.gardener, action.sown(bed, seed))
     :water(id) => plot.water(id)
-    :pick(_) => {}
+    :pick(id) => plot.pick(id)
   }
 }
 

@@ -28,3 +28,8 @@ pub fn sow(edit garden: Garden, gardener: Gardener, day: Day, bed: Bed, seed: Se
 pub fn look_at(garden: Garden, day: Day, id: PlantId) -> Plant {
   garden.plants(day).first_where(plant => plant.id == id) else panic("the plant is missing")
 }
+
+// Waters a plant on each day from `first` to `last`.
+pub fn tend(edit garden: Garden, gardener: Gardener, id: PlantId, first: Day, last: Day) {
+  for day in first..=last { _ = garden.water(gardener, day, id) }
+}

@@ -1,0 +1,58 @@
+import ../garden { Flower, Garden }
+import ../src/action { PlantId }
+import ./helpers { bed_at, exchange, garden_of, look_at, red_tulip, sow, tend }
+
+// The tulip opens on day 5, and is dry from day 6.
+fn garden_with_tulip() -> (Garden, PlantId) {
+  var garden = Garden.new()
+  tulip = sow(edit garden, :child, 0, bed_at(0, 0), red_tulip)
+  _ = garden.water(:child, 3, tulip)
+  (garden, tulip)
+}
+
+test "a picked flower goes in the picker's basket, and its plant can flower again" {
+  var (garden, tulip) = garden_with_tulip()
+  _ = garden.pick(:parent, 7, tulip)
+  expect garden.basket(:parent) == [Flower { day: 7, turn: 0, plant: tulip }]
+  expect garden.basket(:child).is_empty()
+
+  tend(edit garden, :child, tulip, 7, 9)
+  expect look_at(garden, 11, tulip).stage == :leafy and look_at(garden, 12, tulip).stage == :open
+}
+
+test "only an open flower can be picked, and only once" {
+  var (garden, tulip) = garden_with_tulip()
+  expect garden.pick(:child, 4, tulip) fails :not_open
+  expect garden.pick(:child, 5, PlantId { ..tulip, day: 1 }) fails :no_such_plant
+  _ = garden.pick(:child, 5, tulip)
+  expect garden.pick(:child, 5, tulip) fails :not_open
+  expect garden.basket(:child).size == 1
+}
+
+test "when both pick the same flower, both keep it" {
+  var (home, tulip) = garden_with_tulip()
+  var away = garden_of(home.actions())
+  _ = away.pick(:parent, 6, tulip)
+  _ = home.pick(:child, 20, tulip)
+  exchange(edit home, edit away)
+  for garden in [home, away] {
+    expect garden.basket(:parent) == [Flower { day: 6, turn: 0, plant: tulip }]
+    expect garden.basket(:child) == [Flower { day: 20, turn: 0, plant: tulip }]
+  }
+}
+
+test "the second pick of one flower doesn't set back the next" {
+  var (home, tulip) = garden_with_tulip()
+  var away = garden_of(home.actions())
+  _ = away.pick(:parent, 6, tulip)
+  tend(edit away, :parent, tulip, 6, 8)
+  _ = home.pick(:child, 10, tulip)
+  exchange(edit home, edit away)
+  expect look_at(home, 11, tulip).stage == :open
+}
+
+test "a pick is kept even if its planting never arrives" {
+  var (home, tulip) = garden_with_tulip()
+  away = garden_of([home.pick(:child, 5, tulip)])
+  expect away.basket(:child) == [Flower { day: 5, turn: 0, plant: tulip }]
+}
