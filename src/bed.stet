@@ -21,5 +21,7 @@ pub fn Bed.distance(self, other: Bed) -> Int {
   (@column - other.column).abs() + (@row - other.row).abs()
 }
 
+pub fn Bed.touches(self, other: Bed) -> Bool { @distance(other) == 1 }
+
 // Where a plant stands. Pots are numbered from 0, and never run out.
 pub type Place = bed(Bed) | pot(Int)

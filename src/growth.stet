@@ -11,7 +11,7 @@ type DampNights = Int where 0 <= it <= damp_nights
 
 pub type Growth {
   damp_for: DampNights = 0,
-  nights_grown: Int = 0,  // Toward the next flower.
+  nights_grown: Int = 0,  // Toward the next flower or runner.
   pub readonly stage: Stage = :seed,
 }
 
@@ -26,16 +26,18 @@ pub fn Growth.cut_flower(edit self) {
   if @stage == :open { @stage = :leafy }
 }
 
-pub fn Growth.pass_night(edit self, species: Species) {
-  if not @is_damp() { return }
+// Returns true if the plant has just ripened. A vine goes on growing while its flower is open.
+pub fn Growth.pass_night(edit self, species: Species) -> Bool {
+  if not @is_damp() { return false }
   @damp_for -= 1
-  if @stage == :open { return }
+  if @stage == :open and species != :vine { return false }
 
   @nights_grown += 1
   if @stage == :seed { @stage = :sprout }
   if @stage == :sprout and @nights_grown > species.nights_to_flower / 2 { @stage = :leafy }
-  if @nights_grown < species.nights_to_flower { return }
+  if @nights_grown < species.nights_to_flower { return false }
 
   @nights_grown = 0
   @stage = :open
+  true
 }

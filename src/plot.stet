@@ -1,8 +1,9 @@
 // The garden's plants on one day of a replay, and the rules for where they stand.
 
-import ./action { Gardener, PlantId }
+import ./action { Day, Gardener, PlantId }
 import ./bed { Bed, Place, all_beds }
 import ./growth { Growth }
+import ./seed { Seed }
 
 pub data Occupant { id: PlantId, place: Place, growth: Growth }
 
@@ -46,11 +47,35 @@ pub fn Plot.pick(edit self, id: PlantId) {
   if @find(id) is some(at) { @plants[at].growth.cut_flower() }
 }
 
-pub fn Plot.pass_night(edit self) {
-  for edit plant in @plants { plant.growth.pass_night(plant.id.seed.species) }
+// Grows each plant for a night, and returns those that ripened.
+pub fn Plot.grow(edit self) -> List<Occupant> {
+  var ripe = List<Occupant>()
+  for edit plant in @plants {
+    if plant.growth.pass_night(plant.id.seed.species) { ripe.push(plant) }
+  }
+
+  ripe
 }
 
-pub fn Plot.find(self, id: PlantId) -> Int? { @plants.find_where(plant => plant.id == id) }
+// Adds a plant that came up by itself, in dry soil, as near to a bed as there's room.
+pub fn Plot.add_wild(edit self, day: Day, near: Bed, seed: Seed) {
+  place = @spare_place(near)
+  if place is :pot(_) { @pots_used += 1 }
+  id = PlantId { day, origin: :wild, bed: if place is :bed(bed) { bed } else { near }, seed }
+  @plants.push(Occupant { id, place, growth: Growth.new() })
+}
+
+// Late news can change when and where a wild plant came up, and so its name. Care that was meant
+// for it then goes to the closest wild plant that looks the same.
+fn Plot.find(self, id: PlantId) -> Int? {
+  meant = if id.origin == :wild { try @closest_wild(id) } else { id }
+  @plants.find_where(plant => plant.id == meant)
+}
+
+fn Plot.closest_wild(self, id: PlantId) -> PlantId? {
+  alike = @plants.filter(plant => plant.id.origin == :wild and plant.id.seed == id.seed)
+  alike.min_by(plant => (plant.id.bed.distance(id.bed), (Int(plant.id.day) - id.day).abs()))?.id
+}
 
 // Nobody pushes out what the other person sowed. Other plants make room, or a garden whose beds had
 // filled up could never change again.
@@ -69,6 +94,6 @@ fn Plot.spare_place(self, near: Bed) -> Place {
   :bed(nearest)
 }
 
-fn Plot.free_beds(self) -> List<Bed> { all_beds.filter(bed => @find_in(bed) is none) }
+pub fn Plot.free_beds(self) -> List<Bed> { all_beds.filter(bed => @find_in(bed) is none) }
 
 fn Plot.find_in(self, bed: Bed) -> Int? { @plants.find_where(plant => plant.place == :bed(bed)) }

@@ -2,6 +2,7 @@
 
 import ./action { Action, Day }
 import ./growth { damp_nights }
+import ./night { pass_night }
 import ./plot { Plot }
 
 // The garden after today's actions. Those that are dated later wait for their day.
@@ -34,5 +35,7 @@ fn apply(edit plot: Plot, action: Action) {
 
 // Nothing changes once all of the soil is dry, so a long silence or a wild date costs no time.
 fn pass_nights(edit plot: Plot, from: Day, to: Day) {
-  for _ in Int(from)..min(Int(to), Int(from) + damp_nights) { plot.pass_night() }
+  for evening in Int(from)..min(Int(to), Int(from) + damp_nights) {
+    pass_night(edit plot, Day(evening + 1))
+  }
 }

@@ -4,6 +4,7 @@ import ../src/bed { Bed, Column, Row }
 import ../src/seed { Seed }
 
 pub const red_tulip = Seed { species: :tulip, color: :red }
+pub const blue_vine = Seed { species: :vine, color: :blue }
 pub const yellow_daisy = Seed { species: :daisy, color: :yellow }
 
 pub fn bed_at(column: Column, row: Row) -> Bed { Bed { column, row } }
@@ -32,4 +33,8 @@ pub fn look_at(garden: Garden, day: Day, id: PlantId) -> Plant {
 // Waters a plant on each day from `first` to `last`.
 pub fn tend(edit garden: Garden, gardener: Gardener, id: PlantId, first: Day, last: Day) {
   for day in first..=last { _ = garden.water(gardener, day, id) }
+}
+
+pub fn wild_plants(garden: Garden, day: Day) -> List<PlantId> {
+  garden.plants(day).map(plant => plant.id).filter(id => id.origin == :wild)
 }

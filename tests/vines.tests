@@ -1,0 +1,61 @@
+import ../garden { Garden }
+import ../src/action { PlantId }
+import ./helpers {
+  bed_at, blue_vine, exchange, garden_of, look_at, red_tulip, sow, tend, wild_plants,
+}
+
+test "a damp vine sends a runner to a free bed beside it every six nights" {
+  var garden = Garden.new()
+  vine = sow(edit garden, :child, 0, bed_at(0, 0), blue_vine)
+  tend(edit garden, :child, vine, 1, 30)
+
+  // The corner has two neighbors, and nobody waters the runners.
+  expect wild_plants(garden, 40) == [
+    PlantId { day: 6, origin: :wild, bed: bed_at(1, 0), seed: blue_vine },
+    PlantId { day: 12, origin: :wild, bed: bed_at(0, 1), seed: blue_vine },
+  ]
+}
+
+// The runner comes up on day 13, and is then watered until it opens and spreads on day 19.
+fn garden_with_runner() -> (Garden, PlantId, PlantId) {
+  var garden = Garden.new()
+  vine = sow(edit garden, :child, 0, bed_at(0, 0), blue_vine)
+  _ = garden.water(:child, 10, vine)
+  runner = wild_plants(garden, 13)[0]
+  tend(edit garden, :child, runner, 13, 16)
+  (garden, vine, runner)
+}
+
+test "a watered runner spreads in its turn" {
+  (garden, _, _) = garden_with_runner()
+  expect wild_plants(garden, 19).map(id => id.bed) == [bed_at(1, 0), bed_at(2, 0)]
+}
+
+test "a runner makes room for a planting, and is kept" {
+  var (garden, _, runner) = garden_with_runner()
+  tulip = sow(edit garden, :parent, 14, runner.bed, red_tulip)
+  expect look_at(garden, 14, tulip).place == :bed(bed_at(1, 0))
+  expect look_at(garden, 14, runner).place == :bed(bed_at(2, 0))
+}
+
+test "care follows a runner that late news makes earlier, and in another bed" {
+  var (home, vine, runner) = garden_with_runner()
+  var away = garden_of(home.actions()[..1])
+  _ = sow(edit away, :parent, 1, runner.bed, red_tulip)
+  _ = away.water(:parent, 3, vine)
+  exchange(edit home, edit away)
+  expect look_at(home, 19, PlantId { ..runner, day: 6, bed: bed_at(0, 1) }).stage == :open
+}
+
+test "a picked flower is kept when late news means that its plant never grew" {
+  var (home, _, runner) = garden_with_runner()
+  _ = home.pick(:child, 19, runner)
+
+  var away = Garden.new()
+  for bed in [bed_at(1, 0), bed_at(0, 1)] { _ = sow(edit away, :parent, 1, bed, red_tulip) }
+  exchange(edit home, edit away)
+  for garden in [home, away] {
+    expect wild_plants(garden, 30).is_empty()
+    expect garden.basket(:child).map(flower => flower.plant) == [runner]
+  }
+}
