@@ -38,3 +38,10 @@ pub fn tend(edit garden: Garden, gardener: Gardener, id: PlantId, first: Day, la
 pub fn wild_plants(garden: Garden, day: Day) -> List<PlantId> {
   garden.plants(day).map(plant => plant.id).filter(id => id.origin == :wild)
 }
+
+// Sows a seed on a day, and keeps it damp until it's open.
+pub fn raise(edit garden: Garden, gardener: Gardener, day: Day, bed: Bed, seed: Seed) -> PlantId {
+  id = sow(edit garden, gardener, day, bed, seed)
+  tend(edit garden, gardener, id, day + 1, day + 5)
+  id
+}

@@ -1,0 +1,73 @@
+import ../garden { Garden }
+import ../src/action { PlantId }
+import ../src/bed { all_beds }
+import ../src/seed { Color, Seed }
+import ./helpers {
+  bed_at, blue_vine, exchange, look_at, raise, red_tulip, sow, tend, wild_plants, yellow_daisy,
+}
+
+const orange_tulip = Seed { species: :tulip, color: :orange }
+
+fn crossed(mother: Color, partner: Color) -> Color {
+  Seed { ..red_tulip, color: mother }.crossed_with(Seed { ..red_tulip, color: partner }).color
+}
+
+test "colors mix as paints do" {
+  expect crossed(:red, :yellow) == :orange and crossed(:yellow, :red) == :orange
+  expect crossed(:blue, :yellow) == :green and crossed(:red, :blue) == :purple
+  expect crossed(:white, :red) == :pink and crossed(:white, :yellow) == :cream
+  expect crossed(:blue, :white) == :sky
+  expect crossed(:orange, :blue) == :purple and crossed(:blue, :orange) == :green
+  expect Color.all.all(color => crossed(color, color) == color)
+}
+
+test "flowers that were raised apart have crossed, once the news comes" {
+  var home = Garden.new(), away = Garden.new()
+  _ = raise(edit home, :child, 0, bed_at(2, 1), red_tulip)
+  _ = raise(edit away, :parent, 0, bed_at(3, 1), yellow_daisy)
+  expect wild_plants(home, 30).is_empty()
+
+  exchange(edit home, edit away)
+  expect wild_plants(home, 30)
+    == [PlantId { day: 5, origin: :wild, bed: bed_at(2, 0), seed: orange_tulip }]
+}
+
+test "two flowers that open together each set a seed" {
+  var garden = Garden.new()
+  _ = raise(edit garden, :child, 0, bed_at(0, 0), red_tulip)
+  _ = raise(edit garden, :child, 1, bed_at(1, 0), yellow_daisy)
+  expect wild_plants(garden, 5).map(id => id.seed)
+    == [orange_tulip, Seed { species: :daisy, color: :orange }]
+}
+
+test "a flower doesn't cross with a vine, a closed plant or one at its corner" {
+  var garden = Garden.new()
+  _ = raise(edit garden, :child, 0, bed_at(1, 1), yellow_daisy)
+  _ = sow(edit garden, :child, 0, bed_at(0, 1), yellow_daisy)
+  _ = raise(edit garden, :child, 0, bed_at(1, 0), blue_vine)
+  _ = raise(edit garden, :child, 3, bed_at(0, 0), red_tulip)
+  expect wild_plants(garden, 30).map(id => id.seed) == [blue_vine]
+}
+
+test "a neighbor of another color is preferred to an older one" {
+  var garden = Garden.new()
+  _ = raise(edit garden, :child, 0, bed_at(0, 0), red_tulip)
+  _ = raise(edit garden, :child, 1, bed_at(2, 0), yellow_daisy)
+  _ = raise(edit garden, :child, 2, bed_at(1, 0), red_tulip)
+  expect wild_plants(garden, 30).map(id => id.seed) == [orange_tulip]
+}
+
+test "in a full garden, only a new kind of seedling gets a pot, where it can be grown" {
+  var garden = Garden.new()
+  tulip = raise(edit garden, :child, 0, bed_at(0, 0), red_tulip)
+  _ = raise(edit garden, :child, 0, bed_at(1, 0), yellow_daisy)
+  for bed in all_beds[2..] { _ = sow(edit garden, :parent, 0, bed, blue_vine) }
+  _ = garden.pick(:child, 6, tulip)
+  tend(edit garden, :child, tulip, 6, 9)
+  seedlings = wild_plants(garden, 30)
+  expect look_at(garden, 30, tulip).stage == :open and seedlings.size == 1
+
+  tend(edit garden, :parent, seedlings[0], 5, 8)
+  potted = look_at(garden, 10, seedlings[0])
+  expect potted.place == :pot(0) and potted.stage == :open
+}
