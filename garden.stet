@@ -5,6 +5,7 @@ must only panic explicitly
 
 import ./src/action { Action, Day, Deed, Gardener, PlantId, Turn, comes_before }
 import ./src/bed { Bed, Place }
+import ./src/diary { Entry }
 import ./src/growth { Stage }
 import ./src/log { ActionLog }
 import ./src/replay { replay }
@@ -115,12 +116,18 @@ export fn Garden.plants(self, today: Day) -> List<Plant> {
     every i in 0..j { result[i].place != result[j].place }
   }
 
-  replay(@log.actions, today).plants.map(plant => Plant {
+  replay(@log.actions, today).plot.plants.map(plant => Plant {
     id: plant.id,
     place: plant.place,
     stage: plant.growth.stage,
     is_damp: plant.growth.is_damp(),
   })
+}
+
+// What the other gardener's care has made possible up to today, oldest first. Late news can rewrite
+// it.
+export fn Garden.diary(self, reader: Gardener, today: Day) -> List<Entry> {
+  replay(@log.actions, today).events.filter_map(event => event.entry_for(reader))
 }
 
 fn Garden.look_up(self, today: Day, id: PlantId) -> Plant fails Refusal {

@@ -5,6 +5,10 @@ import ./seed { Seed }
 
 pub type Gardener = child | parent
 
+pub fn Gardener.other(self) -> Gardener {
+  if self == :child { :parent } else { :child }
+}
+
 // A date, as a count of days from any start that both devices agree on.
 pub type Day = u32
 

@@ -1,5 +1,6 @@
 // How one plant grows. It never dies: in dry soil it just waits, however long someone is away.
 
+import ./action { Gardener }
 import ./seed { Species }
 
 // How many nights one watering lasts.
@@ -7,37 +8,64 @@ export const damp_nights: Int = 3
 
 pub type Stage = seed | sprout | leafy | open
 
+// Whose water a plant grew on, for one night.
+pub type Waterer = only(Gardener) | both
+
+// A plant has grown enough for a flower, and if it's a vine, for a runner.
+pub data Ripening { has_opened: Bool, nights: List<Waterer> }
+
 type DampNights = Int where 0 <= it <= damp_nights
 
 pub type Growth {
-  damp_for: DampNights = 0,
-  nights_grown: Int = 0,  // Toward the next flower or runner.
+  childs_water: DampNights = 0,
+  parents_water: DampNights = 0,
+  nights: List<Waterer> = [],                      // Toward the next flower or runner.
+  pub readonly flower_nights: List<Waterer> = [],  // Those that grew the latest flower.
   pub readonly stage: Stage = :seed,
 }
 
 pub fn Growth.new() -> Growth { Growth {} }
 
-pub fn Growth.is_damp(self) -> Bool { @damp_for > 0 }
+pub fn Growth.is_damp(self) -> Bool { @waterer() is not none }
 
-pub fn Growth.water(edit self) { @damp_for = damp_nights }
-
-// The plant stays, and can flower again.
-pub fn Growth.cut_flower(edit self) {
-  if @stage == :open { @stage = :leafy }
+pub fn Growth.water(edit self, gardener: Gardener) {
+  match gardener {
+    :child => @childs_water = damp_nights
+    :parent => @parents_water = damp_nights
+  }
 }
 
-// Returns true if the plant has just ripened. A vine goes on growing while its flower is open.
-pub fn Growth.pass_night(edit self, species: Species) -> Bool {
-  if not @is_damp() { return false }
-  @damp_for -= 1
-  if @stage == :open and species != :vine { return false }
-
-  @nights_grown += 1
-  if @stage == :seed { @stage = :sprout }
-  if @stage == :sprout and @nights_grown > species.nights_to_flower / 2 { @stage = :leafy }
-  if @nights_grown < species.nights_to_flower { return false }
-
-  @nights_grown = 0
-  @stage = :open
+// Returns false if there's no flower. The plant stays, and can flower again.
+pub fn Growth.cut_flower(edit self) -> Bool {
+  if @stage != :open { return false }
+  @stage = :leafy
   true
+}
+
+pub fn Growth.pass_night(edit self, species: Species) -> Ripening? {
+  waterer = try @waterer()
+  if @childs_water > 0 { @childs_water -= 1 }
+  if @parents_water > 0 { @parents_water -= 1 }
+
+  // Only a vine goes on growing while its flower is open.
+  if @stage == :open and species != :vine { return none }
+
+  @nights.push(waterer)
+  if @stage == :seed { @stage = :sprout }
+  if @stage == :sprout and @nights.size > species.nights_to_flower / 2 { @stage = :leafy }
+  if @nights.size < species.nights_to_flower { return none }
+
+  has_opened = @stage != :open
+  if has_opened { @flower_nights = @nights }
+  @stage = :open
+  Ripening { has_opened, nights: replace(edit @nights, []) }
+}
+
+fn Growth.waterer(self) -> Waterer? {
+  match (@childs_water > 0, @parents_water > 0) {
+    (true, true) => :both
+    (true, false) => :only(:child)
+    (false, true) => :only(:parent)
+    (false, false) => none
+  }
 }

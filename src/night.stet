@@ -2,34 +2,49 @@
 
 import ./action { Day }
 import ./bed { Bed }
+import ./diary { Credit, Event }
 import ./plot { Occupant, Plot }
 
-// Passes the night that ends on `morning`.
-pub fn pass_night(edit plot: Plot, morning: Day) {
-  for plant in plot.grow() {
-    :bed(bed) = plant.place else continue  // A pot has no neighbors.
-    if plant.id.seed.species == :vine {
-      spread(edit plot, morning, plant, bed)
-    } else {
-      cross(edit plot, morning, plant, bed)
+// Passes the night that ends on the morning of `day`, and adds what happened to `events`.
+pub fn pass_night(edit plot: Plot, edit events: List<Event>, day: Day) {
+  for (plant, ripening) in plot.grow() {
+    credits = plant.credits(ripening.nights)
+    if ripening.has_opened {
+      events.push(Event { day, happening: :opened(plant.id), credits })
     }
+
+    offspring = if plant.id.seed.species == :vine {
+      spread(edit plot, day, plant, credits)
+    } else {
+      cross(edit plot, day, plant)
+    }
+
+    if offspring is some(event) { events.push(event) }
   }
 }
 
-fn spread(edit plot: Plot, morning: Day, vine: Occupant, bed: Bed) {
-  if not plot.free_beds().any(free => free.touches(bed)) { return }
-  plot.add_wild(morning, bed, vine.id.seed)
+fn spread(edit plot: Plot, day: Day, vine: Occupant, credits: [Credit]) -> Event? {
+  :bed(bed) = vine.place else return none
+  if not plot.free_beds().any(free => free.touches(bed)) { return none }
+
+  runner = plot.add_wild(day, bed, vine.id.seed, credits)
+  Event { day, happening: :spread(vine.id, runner), credits }
 }
 
-fn cross(edit plot: Plot, morning: Day, mother: Occupant, bed: Bed) {
+fn cross(edit plot: Plot, day: Day, mother: Occupant) -> Event? {
+  :bed(bed) = mother.place else return none
+
   // A neighbor of another color is preferred, since that can make something new.
   partners = plot.plants.filter(plant => can_pollinate(plant, bed))
-  partner = partners.min_by(plant => plant.id.seed.color == mother.id.seed.color) else return
+  partner = try partners.min_by(plant => plant.id.seed.color == mother.id.seed.color)
   seed = mother.id.seed.crossed_with(partner.id.seed)
 
   // Only a new kind earns a pot, or every flower in a full garden would add one.
-  if plot.free_beds().is_empty() and plot.plants.any(plant => plant.id.seed == seed) { return }
-  plot.add_wild(morning, bed, seed)
+  if plot.free_beds().is_empty() and plot.plants.any(plant => plant.id.seed == seed) { return none }
+
+  credits = mother.flower_credits() + partner.flower_credits()
+  seedling = plot.add_wild(day, bed, seed, credits)
+  Event { day, happening: :crossed(mother.id, partner.id, seedling), credits }
 }
 
 fn can_pollinate(plant: Occupant, target: Bed) -> Bool {

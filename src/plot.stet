@@ -2,10 +2,32 @@
 
 import ./action { Day, Gardener, PlantId }
 import ./bed { Bed, Place, all_beds }
-import ./growth { Growth }
+import ./diary { Care, Credit }
+import ./growth { Growth, Ripening, Waterer }
 import ./seed { Seed }
 
-pub data Occupant { id: PlantId, place: Place, growth: Growth }
+pub data Occupant {
+  id: PlantId,
+  place: Place,
+  growth: Growth,
+  started_by: List<Gardener>,  // Its sower, or those whose care helped it to come up wild.
+}
+
+// Who started this plant, and whose water it depended on during some nights of its growth.
+pub fn Occupant.credits(self, nights: [Waterer]) -> List<Credit> {
+  start: Care = if @id.origin == :wild { :brought_about(@id) } else { :planted(@id) }
+  var credits = @started_by.map(gardener => Credit { gardener, care: start })
+  for gardener in Gardener.all {
+    alone = nights.count(waterer => waterer == :only(gardener))
+    if alone > 0 {
+      credits.push(Credit { gardener, care: :watered(@id, alone) })
+    }
+  }
+
+  credits
+}
+
+pub fn Occupant.flower_credits(self) -> List<Credit> { @credits(@growth.flower_nights) }
 
 // Plants are listed oldest first, and are never removed.
 pub type Plot { pub readonly plants: List<Occupant>, pots_used: Int }
@@ -33,36 +55,42 @@ pub fn Plot.sow(edit self, gardener: Gardener, id: PlantId) {
   }
 
   var growth = Growth.new()
-  growth.water()
-  @plants.push(Occupant { id, place, growth })
+  growth.water(gardener)
+  @plants.push(Occupant { id, place, growth, started_by: [gardener] })
 }
 
-pub fn Plot.water(edit self, id: PlantId) {
+pub fn Plot.water(edit self, gardener: Gardener, id: PlantId) {
   // The watering may have arrived ahead of the planting. It counts once that comes.
-  if @find(id) is some(at) { @plants[at].growth.water() }
+  if @find(id) is some(at) { @plants[at].growth.water(gardener) }
 }
 
-// Late news may leave no flower to cut. The picker keeps theirs, since baskets aren't replayed.
-pub fn Plot.pick(edit self, id: PlantId) {
-  if @find(id) is some(at) { @plants[at].growth.cut_flower() }
+// Returns the plant whose flower was cut. Late news may leave none to cut, but the picker keeps
+// theirs, since baskets aren't replayed.
+pub fn Plot.pick(edit self, id: PlantId) -> Occupant? {
+  at = try @find(id)
+  if @plants[at].growth.cut_flower() { @plants[at] } else { none }
 }
 
 // Grows each plant for a night, and returns those that ripened.
-pub fn Plot.grow(edit self) -> List<Occupant> {
-  var ripe = List<Occupant>()
+pub fn Plot.grow(edit self) -> List<(Occupant, Ripening)> {
+  var ripe = List<(Occupant, Ripening)>()
   for edit plant in @plants {
-    if plant.growth.pass_night(plant.id.seed.species) { ripe.push(plant) }
+    if plant.growth.pass_night(plant.id.seed.species) is some(ripening) {
+      ripe.push((plant, ripening))
+    }
   }
 
   ripe
 }
 
 // Adds a plant that came up by itself, in dry soil, as near to a bed as there's room.
-pub fn Plot.add_wild(edit self, day: Day, near: Bed, seed: Seed) {
+pub fn Plot.add_wild(edit self, day: Day, near: Bed, seed: Seed, credits: [Credit]) -> PlantId {
   place = @spare_place(near)
   if place is :pot(_) { @pots_used += 1 }
   id = PlantId { day, origin: :wild, bed: if place is :bed(bed) { bed } else { near }, seed }
-  @plants.push(Occupant { id, place, growth: Growth.new() })
+  started_by = Gardener.all.filter(gardener => credits.any(credit => credit.gardener == gardener))
+  @plants.push(Occupant { id, place, growth: Growth.new(), started_by })
+  id
 }
 
 // Late news can change when and where a wild plant came up, and so its name. Care that was meant

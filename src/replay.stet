@@ -1,41 +1,47 @@
 // Works out the garden's history from its actions, always from the beginning.
 
 import ./action { Action, Day }
+import ./diary { Event, Happening }
 import ./growth { damp_nights }
 import ./night { pass_night }
 import ./plot { Plot }
 
+pub data History { plot: Plot, events: List<Event> }
+
 // The garden after today's actions. Those that are dated later wait for their day.
-pub fn replay(actions: [Action], today: Day) -> Plot {
+pub fn replay(actions: [Action], today: Day) -> History {
   claim every action in actions {
     if action.day <= today and action.deed is :plant(bed, seed) {
-      result.holds(action.sown(bed, seed))
+      result.plot.holds(action.sown(bed, seed))
     }
   }
 
-  var plot = Plot.new(), day: Day = 0
+  var history = History { plot: Plot.new(), events: [] }, day: Day = 0
   for action in actions {
     if action.day > today { continue }
-    pass_nights(edit plot, day, action.day)
+    history.pass_nights(day, action.day)
     day = action.day
-    apply(edit plot, action)
+    history.apply(action)
   }
 
-  pass_nights(edit plot, day, today)
-  plot
+  history.pass_nights(day, today)
+  history
 }
 
-fn apply(edit plot: Plot, action: Action) {
+fn History.apply(edit self, action: Action) {
   match action.deed {
-    :plant(bed, seed) => plot.sow(action.gardener, action.sown(bed, seed))
-    :water(id) => plot.water(id)
-    :pick(id) => plot.pick(id)
+    :plant(bed, seed) => @plot.sow(action.gardener, action.sown(bed, seed))
+    :water(id) => @plot.water(action.gardener, id)
+    :pick(id) => if @plot.pick(id) is some(plant) {
+      happening: Happening = :picked(action.gardener, plant.id)
+      @events.push(Event { day: action.day, happening, credits: plant.flower_credits() })
+    }
   }
 }
 
-// Nothing changes once all of the soil is dry, so a long silence or a wild date costs no time.
-fn pass_nights(edit plot: Plot, from: Day, to: Day) {
+// Nothing changes once all of the soil is dry, so a long silence or a wrong clock costs no time.
+fn History.pass_nights(edit self, from: Day, to: Day) {
   for evening in Int(from)..min(Int(to), Int(from) + damp_nights) {
-    pass_night(edit plot, Day(evening + 1))
+    pass_night(edit @plot, edit @events, Day(evening + 1))
   }
 }

@@ -1,0 +1,75 @@
+import ../garden { Garden }
+import ../src/diary { Entry }
+import ./helpers { bed_at, blue_vine, raise, red_tulip, sow, tend, wild_plants, yellow_daisy }
+
+test "the diary counts the nights that only the other's water covered" {
+  var garden = Garden.new()
+  tulip = sow(edit garden, :child, 0, bed_at(0, 0), red_tulip)
+  _ = garden.water(:parent, 2, tulip)
+  _ = garden.pick(:child, 9, tulip)
+
+  opened = Entry { day: 5, happening: :opened(tulip), helper: :parent, care: [:watered(tulip, 2)] }
+  picked = Entry { ..opened, day: 9, happening: :picked(:child, tulip) }
+  expect garden.diary(:child, 4).is_empty()
+  expect garden.diary(:child, 9) == [opened, picked]
+  expect garden.diary(:parent, 9)
+    == [Entry { ..opened, helper: :child, care: [:planted(tulip), :watered(tulip, 2)] }]
+}
+
+test "water that wasn't needed isn't in the diary" {
+  var garden = Garden.new()
+  tulip = raise(edit garden, :child, 0, bed_at(0, 0), red_tulip)
+  tend(edit garden, :parent, tulip, 0, 9)
+  expect garden.diary(:child, 30).is_empty()
+}
+
+test "care for one flower isn't counted for the next" {
+  var garden = Garden.new()
+  tulip = sow(edit garden, :child, 0, bed_at(0, 0), red_tulip)
+  _ = garden.water(:parent, 3, tulip)
+  _ = garden.pick(:child, 9, tulip)
+  tend(edit garden, :child, tulip, 9, 14)
+  _ = garden.pick(:child, 14, tulip)
+  expect garden.diary(:child, 30).map(entry => entry.day) == [5, 9]
+}
+
+test "each runner has its own thanks" {
+  var garden = Garden.new()
+  vine = raise(edit garden, :child, 0, bed_at(0, 0), blue_vine)
+  tend(edit garden, :parent, vine, 8, 11)
+  _ = garden.pick(:child, 13, vine)  // This flower opened before the parent helped.
+
+  second = wild_plants(garden, 13)[1]
+  expect garden.diary(:child, 13) == [
+    Entry { day: 12, happening: :spread(vine, second), helper: :parent, care: [:watered(vine, 4)] },
+  ]
+}
+
+test "thanks for a cross carry on to its seedling" {
+  var garden = Garden.new()
+  daisy = raise(edit garden, :parent, 0, bed_at(1, 0), yellow_daisy)
+  tulip = raise(edit garden, :child, 0, bed_at(0, 0), red_tulip)
+  seedling = wild_plants(garden, 5)[0]
+  tend(edit garden, :child, seedling, 5, 9)
+
+  opened = Entry {
+    day: 4,
+    happening: :opened(daisy),
+    helper: :parent,
+    care: [:planted(daisy), :watered(daisy, 4)],
+  }
+
+  second = Entry {
+    ..opened,
+    day: 10,
+    happening: :opened(seedling),
+    care: [:brought_about(seedling)],
+  }
+
+  expect garden.diary(:child, 10) == [
+    opened,
+    Entry { ..opened, day: 5, happening: :crossed(tulip, daisy, seedling) },
+    second,
+    Entry { ..second, happening: :crossed(seedling, tulip, wild_plants(garden, 10)[1]) },
+  ]
+}
