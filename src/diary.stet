@@ -30,3 +30,44 @@ pub fn Event.entry_for(self, reader: Gardener) -> Entry? {
   if care.is_empty() { return none }
   Entry { day: @day, happening: @happening, helper, care }
 }
+
+// In English, and without the day, which only the app can turn into a date.
+Entry is Shown {
+  fn text(self) -> Text {
+    var text = "{describe(@happening)}. Your {@helper.name} "
+    for at, care in @care {
+      is_same_plant = at > 0 and @care[at - 1].plant() == care.plant()
+      if at > 0 {
+        text.add(if is_same_plant { " and " } else { ", and " })
+      }
+
+      needs_name = @happening is :crossed(_, _, _) and not is_same_plant
+      text.add(care.phrase(if needs_name { "the {care.plant().seed}" } else { "it" }))
+    }
+
+    text + "."
+  }
+}
+
+fn describe(happening: Happening) -> Text {
+  match happening {
+    :opened(plant) => "The {plant.seed} opened"
+    :spread(vine, _) => "The {vine.seed} spread to the next bed"
+    :crossed(mother, partner, seedling) => "The {mother.seed} crossed with the {partner.seed} beside it, and a new {seedling.seed} came up"
+    :picked(_, plant) => "You picked the {plant.seed}"
+  }
+}
+
+fn Care.plant(self) -> PlantId {
+  match self {
+    :planted(plant) | :brought_about(plant) | :watered(plant, _) => plant
+  }
+}
+
+fn Care.phrase(self, name: Str) -> Text {
+  match self {
+    :planted(_) => "planted {name}"
+    :brought_about(_) => "helped {name} come up"
+    :watered(_, nights) => "kept {name} watered for {nights.with_noun("night", "nights")}"
+  }
+}

@@ -12,6 +12,12 @@ pub type Color = red | yellow | blue | white | orange | green | purple | pink | 
 // What a plant and its flowers look like.
 pub data Seed { species: Species, color: Color }
 
+Seed is Shown {
+  fn text(self) -> Text {
+    "{if @color == :sky { "sky-blue" } else { @color.name }} {@species.name}"
+  }
+}
+
 // The seedling of two flowers has its mother's species, and one pigment from each of them.
 pub fn Seed.crossed_with(self, partner: Seed) -> Seed {
   Seed { species: @species, color: mix(pigments(@color).0, pigments(partner.color).1) }

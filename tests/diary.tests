@@ -73,3 +73,28 @@ test "thanks for a cross carry on to its seedling" {
     Entry { ..second, happening: :crossed(seedling, tulip, wild_plants(garden, 10)[1]) },
   ]
 }
+
+test "entries read as sentences" {
+  var garden = Garden.new()
+  _ = raise(edit garden, :parent, 0, bed_at(1, 0), yellow_daisy)
+  tulip = sow(edit garden, :child, 0, bed_at(0, 0), red_tulip)
+  _ = garden.water(:child, 1, tulip)
+  _ = garden.water(:parent, 4, tulip)
+  _ = garden.pick(:child, 5, tulip)
+  vine = sow(edit garden, :parent, 0, bed_at(5, 3), blue_vine)
+  tend(edit garden, :child, vine, 0, 3)
+  tend(edit garden, :child, wild_plants(garden, 6)[1], 6, 9)
+
+  expect garden.diary(:child, 12).map(entry => "{entry}") == [
+    "The yellow daisy opened. Your parent planted it and kept it watered for 4 nights.",
+    "The red tulip opened. Your parent kept it watered for 1 night.",
+    "The red tulip crossed with the yellow daisy beside it, and a new orange tulip came up. "
+      + "Your parent kept the red tulip watered for 1 night, "
+      + "and planted the yellow daisy and kept it watered for 4 nights.",
+    "You picked the red tulip. Your parent kept it watered for 1 night.",
+    "The blue vine opened. Your parent planted it.",
+    "The blue vine spread to the next bed. Your parent planted it.",
+    "The blue vine opened. Your parent helped it come up.",
+    "The blue vine spread to the next bed. Your parent helped it come up.",
+  ]
+}
