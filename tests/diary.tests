@@ -1,6 +1,9 @@
 import ../garden { Garden }
+import ../src/action { Day, Gardener }
 import ../src/diary { Entry }
-import ./helpers { bed_at, blue_vine, raise, red_tulip, sow, tend, wild_plants, yellow_daisy }
+import ./helpers {
+  bed_at, blue_vine, garden_of, raise, red_tulip, sow, tend, wild_plants, yellow_daisy,
+}
 
 test "the diary counts the nights that only the other's water covered" {
   var garden = Garden.new()
@@ -97,4 +100,21 @@ test "entries read as sentences" {
     "The blue vine opened. Your parent helped it come up.",
     "The blue vine spread to the next bed. Your parent helped it come up.",
   ]
+}
+
+type EarlyDay = Day where it <= 15
+
+fn opening_day(garden: Garden) -> Int? {
+  List.filled_by(20, day => garden.plants(u32(day))[0].stage).find(:open)
+}
+
+test "a flower is in the diary just when it would have opened later, or never, without the other" (
+  waterings: List<(Gardener, EarlyDay)>,
+) {
+  var together = Garden.new()
+  tulip = sow(edit together, :child, 0, bed_at(0, 0), red_tulip)
+  for (gardener, day) in waterings { _ = together.water(gardener, day, tulip) }
+
+  alone = garden_of(together.actions().filter(action => action.gardener == :child))
+  expect together.diary(:child, 20).is_empty() == (opening_day(together) == opening_day(alone))
 }

@@ -1,0 +1,117 @@
+// Two gardeners play at random on their own devices, while their messages come late, out of order
+// and more than once.
+
+import random
+import ../garden { Flower, Garden }
+import ../src/action { Action, Day, Gardener, PlantId }
+import ../src/bed { all_beds }
+import ../src/diary { Care, Entry }
+import ../src/seed { Color, Seed, Species }
+import ./helpers { exchange, garden_of }
+
+const last_day: Day = 50
+
+data Season { gardens: [Garden; 2], done: List<Action> }
+
+fn any_of<T: Copy>(edit rng: random.Rng, choices: [T]) -> T { choices[rng.below(choices.size)] }
+
+fn take_turn(edit garden: Garden, edit rng: random.Rng, gardener: Gardener, day: Day) -> Action {
+  plants = garden.plants(day)
+  if plants.is_empty() or rng.below(12) == 0 {
+    seed = Seed { species: any_of(edit rng, Species.all), color: any_of(edit rng, Color.all) }
+    return garden.plant(gardener, day, any_of(edit rng, all_beds[..9]), seed)
+  }
+
+  plant = any_of(edit rng, plants)
+  if plant.stage == :open {
+    garden.pick(gardener, day, plant.id)
+  } else {
+    garden.water(gardener, day, plant.id)
+  }
+}
+
+fn flowers_picked(done: [Action], gardener: Gardener) -> List<Flower> {
+  var flowers = List<Flower>()
+  for action in done {
+    if action.gardener == gardener and action.deed is :pick(plant) {
+      flowers.push(Flower { day: action.day, turn: action.turn, plant })
+    }
+  }
+
+  flowers
+}
+
+fn play(seed: u32) -> Season {
+  var rng = random.new(seed), gardens = [Garden.new(), Garden.new()], done = List<Action>()
+  for day in 0..=last_day {
+    for gardener in Gardener.all {
+      edit garden = gardens[Int(gardener)]
+      if rng.below(10) == 0 {
+        var letter = done.filter(_ => rng.below(4) > 0)
+        rng.shuffle(edit letter)
+        garden.receive(letter)
+        expect garden.basket(gardener) == flowers_picked(done, gardener)
+      }
+
+      for _ in 0..3 { done.push(take_turn(edit garden, edit rng, gardener, day)) }
+    }
+  }
+
+  exchange(edit gardens[0], edit gardens[1])
+  Season { gardens, done }
+}
+
+test "both gardens end up alike, with every planting and every picked flower" {
+  season = play(u32(each(0..25)))
+  [home, away] = season.gardens
+  plants = home.plants(last_day)
+  expect plants == away.plants(last_day)
+  expect plants.count(plant => plant.id.origin != :wild)
+    == season.done.count(action => action.deed is :plant(_, _))
+  expect Set.of(plants.map(plant => plant.id)).size == plants.size
+  expect plants.count(plant => plant.place is :bed(_)) == min(plants.size, 24)
+  for gardener in Gardener.all {
+    expect home.diary(gardener, last_day) == away.diary(gardener, last_day)
+    for garden in season.gardens {
+      expect garden.basket(gardener) == flowers_picked(season.done, gardener)
+    }
+  }
+}
+
+// Planting counts as watering, and water for a wild plant may go to one that looks the same.
+fn could_have_watered(action: Action, plant: PlantId) -> Bool {
+  match action.deed {
+    :plant(bed, seed) => action.sown(bed, seed) == plant
+    :water(id) =>
+      id == plant or (id.origin == :wild and plant.origin == :wild and id.seed == plant.seed)
+    :pick(_) => false
+  }
+}
+
+fn is_earned(care: Care, helpers_actions: [Action], diary: [Entry]) -> Bool {
+  match care {
+    :planted(plant) => helpers_actions.any(
+      action => action.deed is :plant(bed, seed) and action.sown(bed, seed) == plant
+    )
+    :watered(plant, nights) =>
+      1 <= nights <= 3 * helpers_actions.count(action => could_have_watered(action, plant))
+    :brought_about(plant) => diary.any(
+      entry => entry.happening is :spread(_, young) | :crossed(_, _, young) and young == plant
+    )
+  }
+}
+
+test "the diary thanks the other person only for what they had done by then" {
+  season = play(u32(each(0..25)))
+  for reader in Gardener.all {
+    diary = season.gardens[0].diary(reader, last_day)
+    expect not diary.is_empty()
+    for entry in diary {
+      theirs = season.done.filter(action => action.gardener != reader and action.day < entry.day)
+      expect entry.care.all(care => is_earned(care, theirs, diary))
+    }
+
+    alone = garden_of(season.done.filter(action => action.gardener == reader))
+    expect alone.diary(reader, last_day).is_empty()
+  }
+}
