@@ -1,4 +1,7 @@
-use stet_garden::{Action, Bed, Color, Deed, Garden, Gardener, Seed, Species};
+use stet_garden::{
+    stet, Action, Bed, Color, Deed, Garden, Gardener, Origin, Place, PlantId, Refusal, Seed,
+    Species,
+};
 use Gardener::{Child, Parent};
 
 type Outcome = Result<(), Box<dyn std::error::Error>>;
@@ -28,5 +31,67 @@ fn a_bed_outside_the_garden_rejects_its_whole_message() -> Outcome {
     let mut garden = Garden::new()?;
     assert!(garden.receive(&[good, bad]).is_err());
     assert_eq!(garden.actions()?, []);
+    Ok(())
+}
+
+#[test]
+fn both_plantings_of_one_spot_are_kept() -> Outcome {
+    let (mut home, mut away) = (Garden::new()?, Garden::new()?);
+    let from_parent = away.plant(Parent, 1, &CORNER, &RED_TULIP)?;
+    let from_child = home.plant(Child, 2, &CORNER, &RED_TULIP)?;
+    home.receive(&[from_parent])?;
+    away.receive(&[from_child])?;
+
+    let places: Vec<_> = home.plants(20)?.into_iter().map(|plant| plant.place).collect();
+    assert_eq!(places, [Place::Bed(CORNER), Place::Bed(Bed { column: 1, row: 0 })]);
+    assert_eq!(home.plants(20)?, away.plants(20)?);
+    Ok(())
+}
+
+#[test]
+fn a_flower_is_kept_though_the_other_had_picked_it_first() -> Outcome {
+    let (mut home, mut away) = (Garden::new()?, Garden::new()?);
+    away.receive(&[home.plant(Child, 0, &CORNER, &RED_TULIP)?])?;
+    let tulip = away.plants(3)?.remove(0).id;
+    home.receive(&[away.water(Parent, 3, &tulip)?])?;
+    let too_soon = home.pick(Child, 4, &tulip);
+    assert!(matches!(too_soon, Err(stet::Error::Failed(Refusal::NotOpen))));
+
+    home.pick(Child, 20, &tulip)?;
+    home.receive(&[away.pick(Parent, 6, &tulip)?])?;
+    assert_eq!(home.basket(Child)?[0].plant, tulip);
+    assert_eq!(home.basket(Parent)?[0].plant, tulip);
+    assert_eq!(
+        home.diary(Child, 20)?[0].to_string(),
+        "The red tulip opened. Your parent kept it watered for 2 nights."
+    );
+    Ok(())
+}
+
+/// Each gardener plants a tulip every day, waters it for eight days and then picks it.
+#[test]
+fn three_busy_years_arrive_backward() -> Outcome {
+    const DAYS: u32 = 3 * 365;
+    let mut actions = Vec::new();
+    for day in 0..DAYS {
+        for gardener in [Child, Parent] {
+            let bed = Bed { column: (day % 6).into(), row: (day / 6 % 4).into() };
+            let origin = Origin::Sown { gardener, turn: 0 };
+            let id = PlantId { day, origin, bed, seed: RED_TULIP };
+            actions.push(planting(gardener, day, bed));
+            for age in 1..=9 {
+                let deed = if age < 9 { Deed::Water(id.clone()) } else { Deed::Pick(id.clone()) };
+                actions.push(Action { day: day + age, turn: age, gardener, deed });
+            }
+        }
+    }
+    actions.reverse();
+
+    let mut garden = Garden::new()?;
+    garden.receive(&actions)?;
+    let plants = garden.plants(u32::MAX)?;
+    let sown = plants.iter().filter(|plant| plant.id.origin != Origin::Wild).count();
+    assert_eq!(sown, 2 * DAYS as usize);
+    assert_eq!(garden.basket(Child)?.len(), DAYS as usize);
     Ok(())
 }
