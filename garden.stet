@@ -68,12 +68,29 @@ export fn Garden.actions(self) -> List<Action> {
 // Sows a seed, and returns the action to send to the other device.
 export fn Garden.plant(edit self, gardener: Gardener, today: Day, bed: Bed, seed: Seed) -> Action
     fails Refusal {
+  // A seed is never refused for want of room.
+  claim if fails {
+    @log.actions.any(action => action.day == today and action.turn == u32.max_value())
+  }
+
+  claim if succeeds {
+    is_recorded(old self, self, result, gardener, today, :plant(bed, seed))
+  }
+
+  claim if fails { identical(self, old self) }
+
   @record(gardener, today, :plant(bed, seed))
 }
 
 // Waters one of today's plants, and returns the action to send to the other device.
 export fn Garden.water(edit self, gardener: Gardener, today: Day, id: PlantId) -> Action
     fails Refusal {
+  claim if succeeds {
+    is_recorded(old self, self, result, gardener, today, :water(id))
+  }
+
+  claim if fails { identical(self, old self) }
+
   _ = @look_up(today, id)
   @record(gardener, today, :water(id))
 }
@@ -81,6 +98,12 @@ export fn Garden.water(edit self, gardener: Gardener, today: Day, id: PlantId) -
 // Picks a flower that's open today, and returns the action to send to the other device.
 export fn Garden.pick(edit self, gardener: Gardener, today: Day, id: PlantId) -> Action
     fails Refusal {
+  claim if succeeds {
+    is_recorded(old self, self, result, gardener, today, :pick(id))
+  }
+
+  claim if fails { identical(self, old self) }
+
   if @look_up(today, id).stage != :open { fail :not_open }
   @record(gardener, today, :pick(id))
 }
@@ -107,7 +130,10 @@ export fn Garden.plants(self, today: Day) -> List<Plant> {
   // Every planting is kept.
   claim every action in @log.actions {
     if action.day <= today and action.deed is :plant(bed, seed) {
-      result.any(plant => plant.id == action.sown(bed, seed))
+      result.any(
+        plant => plant.id
+          == PlantId { day: action.day, origin: :sown(action.gardener, action.turn), bed, seed }
+      )
     }
   }
 
@@ -142,3 +168,17 @@ fn Garden.record(edit self, gardener: Gardener, day: Day, deed: Deed) -> Action 
 }
 
 spec fn Garden.knows(self, action: Action) -> Bool { @log.actions.has(action) }
+
+// The action is the one that was asked for, and it's new, so it can't be mistaken for a duplicate.
+spec fn is_recorded(
+  before: Garden,
+  after: Garden,
+  action: Action,
+  gardener: Gardener,
+  day: Day,
+  deed: Deed,
+) -> Bool {
+  action == Action { day, turn: action.turn, gardener, deed }
+    and after.knows(action)
+    and not before.knows(action)
+}
