@@ -1,5 +1,6 @@
 import ../garden { Garden }
 import ../src/action { PlantId }
+import ../src/bed { all_beds }
 import ./helpers {
   bed_at, blue_vine, exchange, garden_of, look_at, red_tulip, sow, tend, wild_plants,
 }
@@ -58,4 +59,23 @@ test "a picked flower is kept when late news means that its plant never grew" {
     expect wild_plants(garden, 30).is_empty()
     expect garden.basket(:child).map(flower => flower.plant) == [runner]
   }
+}
+
+test "of two runners that look the same, care goes to the one that came up nearer" {
+  var (home, vine, runner) = garden_with_runner()
+  var away = garden_of(home.actions()[..1])
+  far_vine = sow(edit away, :parent, 7, bed_at(5, 3), blue_vine)
+  _ = away.water(:parent, 3, vine)
+  _ = away.water(:parent, 10, far_vine)
+  exchange(edit home, edit away)
+  expect look_at(home, 19, PlantId { ..runner, day: 6 }).stage == :open
+  expect look_at(home, 19, PlantId { ..runner, bed: bed_at(5, 2) }).stage == :seed
+}
+
+test "a vine in a pot flowers, but doesn't spread" {
+  var garden = Garden.new()
+  for bed in all_beds { _ = sow(edit garden, :parent, 0, bed, red_tulip) }
+  vine = sow(edit garden, :child, 1, bed_at(0, 0), blue_vine)
+  tend(edit garden, :child, vine, 2, 20)
+  expect look_at(garden, 20, vine).stage == :open and wild_plants(garden, 20).is_empty()
 }
