@@ -57,6 +57,24 @@ test "a neighbor of another color is preferred to an older one" {
   expect wild_plants(garden, 30).map(id => id.seed) == [orange_tulip]
 }
 
+test "of two equally good neighbors, the older is the partner" {
+  (older, newer, seedling) = each(
+    (Color.yellow, Color.blue, Color.orange),
+    (Color.blue, Color.yellow, Color.purple),
+    (Color.red, Color.red, Color.red),
+  )
+
+  // The older one is on the right, so that the order of the beds would choose the other.
+  var garden = Garden.new()
+  partner = raise(edit garden, :child, 0, bed_at(2, 0), Seed { ..yellow_daisy, color: older })
+  _ = raise(edit garden, :child, 1, bed_at(0, 0), Seed { ..yellow_daisy, color: newer })
+  tulip = raise(edit garden, :child, 2, bed_at(1, 0), red_tulip)
+
+  young = wild_plants(garden, 30)
+  expect young.map(id => id.seed) == [Seed { ..red_tulip, color: seedling }]
+  expect garden.diary(:parent, 30).last()?.happening == :crossed(tulip, partner, young[0])
+}
+
 test "in a full garden, only a new kind of seedling gets a pot, where it can be grown" {
   var garden = Garden.new()
   tulip = raise(edit garden, :child, 0, bed_at(0, 0), red_tulip)
@@ -70,4 +88,18 @@ test "in a full garden, only a new kind of seedling gets a pot, where it can be 
   tend(edit garden, :parent, seedlings[0], 5, 8)
   potted = look_at(garden, 10, seedlings[0])
   expect potted.place == :pot(0) and potted.stage == :open
+}
+
+test "a kind is new to a full garden unless one plant has both its species and its color" {
+  (filler, is_new) = each(
+    (Seed { species: :daisy, color: :orange }, true),
+    (Seed { species: :tulip, color: :blue }, true),
+    (orange_tulip, false),
+  )
+
+  var garden = Garden.new()
+  _ = raise(edit garden, :child, 0, bed_at(0, 0), red_tulip)
+  _ = raise(edit garden, :child, 0, bed_at(1, 0), yellow_daisy)
+  for bed in all_beds[2..] { _ = sow(edit garden, :parent, 0, bed, filler) }
+  expect wild_plants(garden, 30).map(id => id.seed) == if is_new { [orange_tulip] } else { [] }
 }

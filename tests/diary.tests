@@ -1,6 +1,6 @@
 import ../garden { Garden }
 import ../src/action { Day, Gardener }
-import ../src/diary { Entry }
+import ../src/diary { Care, Entry }
 import ./helpers {
   bed_at, blue_vine, garden_of, raise, red_tulip, sow, tend, wild_plants, yellow_daisy,
 }
@@ -75,6 +75,30 @@ test "thanks for a cross carry on to its seedling" {
     second,
     Entry { ..second, happening: :crossed(seedling, tulip, wild_plants(garden, 10)[1]) },
   ]
+}
+
+test "either gardener is thanked for a runner that came from their vine" {
+  helper = each(Gardener.all)
+  var garden = Garden.new()
+  _ = raise(edit garden, helper, 0, bed_at(0, 0), blue_vine)
+  runner = wild_plants(garden, 6)[0]
+  tend(edit garden, helper.other(), runner, 6, 9)
+
+  expect garden.diary(helper.other(), 12).first_where(entry => entry.day == 12)
+    == Entry { day: 12, happening: :opened(runner), helper, care: [:brought_about(runner)] }
+  expect garden.diary(helper, 12).first()?.care == [Care.watered(runner, 6)]
+}
+
+test "each thanks the other for a seedling that they both helped to come up" {
+  var garden = Garden.new()
+  _ = raise(edit garden, :parent, 0, bed_at(1, 0), yellow_daisy)
+  _ = raise(edit garden, :child, 0, bed_at(0, 0), red_tulip)
+  seedling = wild_plants(garden, 5)[0]
+  for gardener in Gardener.all { tend(edit garden, gardener, seedling, 5, 9) }
+
+  helper = each(Gardener.all)
+  expect garden.diary(helper.other(), 10).first_where(entry => entry.day == 10)
+    == Entry { day: 10, happening: :opened(seedling), helper, care: [:brought_about(seedling)] }
 }
 
 test "entries read as sentences" {

@@ -1,5 +1,5 @@
 import ../garden { Garden }
-import ../src/action { PlantId }
+import ../src/action { Action, PlantId }
 import ../src/bed { all_beds }
 import ./helpers {
   bed_at, blue_vine, exchange, garden_of, look_at, red_tulip, sow, tend, wild_plants,
@@ -70,6 +70,25 @@ test "of two runners that look the same, care goes to the one that came up neare
   exchange(edit home, edit away)
   expect look_at(home, 19, PlantId { ..runner, day: 6 }).stage == :open
   expect look_at(home, 19, PlantId { ..runner, bed: bed_at(5, 2) }).stage == :seed
+}
+
+test "of two runners that came up equally near, care goes to the one that's nearer in time" {
+  var garden = Garden.new()
+  vine = sow(edit garden, :child, 0, bed_at(0, 0), blue_vine)
+  tend(edit garden, :child, vine, 1, 9)
+
+  // The runners came up in (1, 0) on day 6, and in (0, 1) on day 12.
+  (bed, day, expected) = each(
+    (bed_at(1, 1), 8, [true, false]),
+    (bed_at(1, 1), 10, [false, true]),
+    (bed_at(1, 1), 13, [false, true]),
+    (bed_at(1, 1), 9, [true, false]),   // On a tie, it goes to the older one.
+    (bed_at(2, 0), 12, [true, false]),  // The bed counts before the day.
+  )
+
+  rewritten = PlantId { day: u32(day), origin: :wild, bed, seed: blue_vine }
+  garden.receive([Action { day: 14, turn: 0, gardener: :parent, deed: :water(rewritten) }])
+  expect garden.plants(14)[1..].map(plant => plant.is_damp) == expected
 }
 
 test "a vine in a pot flowers, but doesn't spread" {
