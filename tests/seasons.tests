@@ -3,11 +3,12 @@
 
 import random
 import ../garden { Flower, Garden }
-import ../src/action { Action, Day, Gardener, PlantId }
+import ../src/action { Action, Day, Deed, Gardener, PlantId }
 import ../src/bed { all_beds }
 import ../src/diary { Care, Entry }
 import ../src/seed { Color, Seed, Species }
 import ./helpers { exchange, garden_of }
+import ./model { expect_plain_rules }
 
 const last_day: Day = 50
 
@@ -76,6 +77,46 @@ test "both gardens end up alike, with every planting and every picked flower" {
       expect garden.basket(gardener) == flowers_picked(season.done, gardener)
     }
   }
+}
+
+test "a season's plants and diaries are those of the plain rules, on every day" {
+  expect_plain_rules(play(u32(each(0..25))).gardens[0], last_day)
+}
+
+// Few kinds and much water, so that the beds fill up with wild plants that look alike. The clock
+// goes back as well as forward, and some actions are ones that no phone would have allowed.
+fn unruly_garden(seed: u32) -> Garden {
+  var rng = random.new(seed), garden = Garden.new(), today: Day = 0
+  for _ in 0..40 {
+    today = u32(max(0, Int(today) + any_of(edit rng, [-2, 0, 1, 1, 2, 2, 2, 5])))
+    var news = List<Action>()
+    for plant in garden.plants(today) {
+      elsewhere = PlantId { ..plant.id, bed: any_of(edit rng, all_beds) }
+      later = PlantId { ..plant.id, day: plant.id.day + u32(rng.below(9)) }
+      id = any_of(edit rng, [plant.id, plant.id, elsewhere, later])
+      deed: Deed = if rng.below(5) == 0 { :pick(id) } else { :water(id) }
+      news.push(any_action(edit rng, today, deed))
+    }
+
+    if rng.below(3) == 0 {
+      color = any_of(edit rng, [Color.red, :yellow, :purple])
+      kind = Seed { species: any_of(edit rng, Species.all), color }
+      news.push(any_action(edit rng, today, :plant(any_of(edit rng, all_beds[..9]), kind)))
+    }
+
+    garden.receive(news)
+  }
+
+  garden
+}
+
+fn any_action(edit rng: random.Rng, day: Day, deed: Deed) -> Action {
+  Action { day, turn: u32(rng.below(3)), gardener: any_of(edit rng, Gardener.all), deed }
+}
+
+test "so are those of a crowded garden, with wrong clocks and care for plants that never were" {
+  garden = unruly_garden(u32(each(0..25)))
+  expect_plain_rules(garden, garden.actions().last()?.day else 0)
 }
 
 // Planting counts as watering, and water for a wild plant may go to one that looks the same.

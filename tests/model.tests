@@ -1,0 +1,220 @@
+// The rules in README.md and NOTES.md, done slowly. It shares only types with the library, so that
+// a slip there can't be repeated here. It goes through every night, and keeps dates where the
+// library keeps counters.
+
+import ../garden { Garden, Plant }
+import ../src/action { Action, Day, Gardener, PlantId }
+import ../src/bed { Bed, Place }
+import ../src/diary { Care, Entry, Happening }
+import ../src/growth { Stage }
+import ../src/seed { Color, Seed, Species }
+
+// A night is named by the day that it follows.
+data Specimen {
+  id: PlantId,
+  place: Place,
+  helpers: List<Gardener> = [],  // If it's wild, those who helped it come up.
+  waterings: List<(Gardener, Day)> = [],
+  nights_grown: List<Day> = [],
+  flower_nights: List<Day> = [],
+  is_open: Bool = false,
+}
+
+table nights_needed(species: Species) -> Int {
+  :daisy     => 4
+  :tulip     => 5
+  :vine      => 6
+  :sunflower => 8
+}
+
+const pigments: List<(Color, Color, Color)> = [
+  (:red, :red, :red),
+  (:yellow, :yellow, :yellow),
+  (:blue, :blue, :blue),
+  (:white, :white, :white),
+  (:orange, :red, :yellow),
+  (:green, :yellow, :blue),
+  (:purple, :blue, :red),
+  (:pink, :red, :white),
+  (:cream, :yellow, :white),
+  (:sky, :blue, :white),
+]
+
+fn blend(mother: Color, partner: Color) -> Color {
+  ours = pigments.filter(row => row.0 == mother)[0].1
+  theirs = pigments.filter(row => row.0 == partner)[0].2
+  pigments.filter(row => Set.of([row.1, row.2]) == Set.of([ours, theirs]))[0].0
+}
+
+fn steps(a: Bed, b: Bed) -> Int { (a.row - b.row).abs() + (a.column - b.column).abs() }
+
+fn Specimen.waterers(self, night: Day) -> Set<Gardener> {
+  Set.of(@waterings.filter(((_, day)) => day <= night < day + 3).map(watering => watering.0))
+}
+
+fn Specimen.stage(self) -> Stage {
+  if @is_open { return :open }
+  if @nights_grown.is_empty() { return :seed }
+  if 2 * @nights_grown.size > nights_needed(@id.seed.species) { :leafy } else { :sprout }
+}
+
+fn Specimen.care_by(self, helper: Gardener, nights: [Day]) -> List<Care> {
+  var care = List<Care>()
+  if @id.origin is :sown(sower, _) and sower == helper { care.push(:planted(@id)) }
+  if @helpers.has(helper) { care.push(:brought_about(@id)) }
+  alone = nights.count(night => @waterers(night) == Set.of([helper]))
+  if alone > 0 { care.push(:watered(@id, alone)) }
+  care
+}
+
+data Model { plants: List<Specimen> = [], entries: List<Entry> = [] }
+
+fn Model.nearest_free(self, near: Bed) -> Bed? {
+  beds = List.filled_by(24, at => Bed { column: at / 4, row: at % 4 })
+  free = beds.filter(bed => @plants.all(plant => plant.place != :bed(bed)))
+  free.sorted_by(bed => (steps(bed, near), bed.row, bed.column)).first()
+}
+
+fn Model.room_near(self, near: Bed) -> Place {
+  bed = @nearest_free(near) else return :pot(@plants.count(plant => plant.place is :pot(_)))
+  :bed(bed)
+}
+
+fn Model.meant_by(self, id: PlantId) -> Int? {
+  if @plants.find_where(plant => plant.id == id) is some(at) { return at }
+  if id.origin != :wild { return none }
+
+  var ranked = List<(Int, Int, Int)>()
+  for at, plant in @plants {
+    if plant.id.origin == :wild and plant.id.seed == id.seed {
+      ranked.push((steps(plant.id.bed, id.bed), (Int(plant.id.day) - id.day).abs(), at))
+    }
+  }
+
+  ranked.sorted().first().map(best => best.2)
+}
+
+fn Model.thank(edit self, day: Day, happening: Happening, helper: Gardener, care: [Care]) {
+  if not care.is_empty() { @entries.push(Entry { day, happening, helper, care }) }
+}
+
+fn Model.act(edit self, action: Action) {
+  Action { day, turn, gardener, deed } = action
+  match deed {
+    :plant(bed, seed) => {
+      var place: Place = :bed(bed)
+      if @plants.find_where(plant => plant.place == :bed(bed)) is some(at) {
+        if @plants[at].id.origin is :sown(sower, _) and sower != gardener {
+          place = @room_near(bed)
+        } else {
+          @plants[at].place = @room_near(bed)
+        }
+      }
+
+      id = PlantId { day, origin: :sown(gardener, turn), bed, seed }
+      @plants.push(Specimen { id, place, waterings: [(gardener, day)] })
+    }
+    :water(id) => if @meant_by(id) is some(at) { @plants[at].waterings.push((gardener, day)) }
+    :pick(id) => if @meant_by(id) is some(at) and @plants[at].is_open {
+      @plants[at].is_open = false
+      plant = @plants[at]
+      helper: Gardener = if gardener == :child { :parent } else { :child }
+      @thank(day, :picked(gardener, plant.id), helper, plant.care_by(helper, plant.flower_nights))
+    }
+  }
+}
+
+// Every plant grows first, so that two which open together can cross.
+fn Model.sleep(edit self, night: Day) {
+  var ripe = List<(Specimen, List<Day>)>()
+  for edit plant in @plants {
+    species = plant.id.seed.species
+    if plant.waterers(night).is_empty() or (plant.is_open and species != :vine) { continue }
+    plant.nights_grown.push(night)
+    if plant.nights_grown.size % nights_needed(species) != 0 { continue }
+
+    nights = copy plant.nights_grown.last_items(nights_needed(species))
+    if not plant.is_open { plant.flower_nights = nights }
+    plant.is_open = true
+    ripe.push((plant, nights))
+  }
+
+  for (plant, nights) in ripe {
+    if plant.flower_nights == nights {
+      for helper in Gardener.all {
+        @thank(night + 1, :opened(plant.id), helper, plant.care_by(helper, nights))
+      }
+    }
+
+    :bed(bed) = plant.place else continue
+    if plant.id.seed.species == :vine {
+      @send_runner(night + 1, plant, bed, nights)
+    } else {
+      @set_seed(night + 1, plant, bed)
+    }
+  }
+}
+
+fn Model.send_runner(edit self, day: Day, vine: Specimen, bed: Bed, nights: [Day]) {
+  free = @nearest_free(bed) else return
+  if steps(free, bed) > 1 { return }
+
+  id = PlantId { day, origin: :wild, bed: free, seed: vine.id.seed }
+  @come_up(id, :bed(free), :spread(vine.id, id), helper => vine.care_by(helper, nights))
+}
+
+fn Model.set_seed(edit self, day: Day, mother: Specimen, bed: Bed) {
+  neighbors = @plants.filter(
+    plant => plant.is_open
+      and plant.id.seed.species != :vine
+      and plant.place is :bed(theirs)
+      and steps(bed, theirs) == 1
+  )
+
+  others = neighbors.filter(plant => plant.id.seed.color != mother.id.seed.color)
+  choices = others + neighbors
+  partner = choices.first() else return
+  seed = Seed { ..mother.id.seed, color: blend(mother.id.seed.color, partner.id.seed.color) }
+  if @nearest_free(bed) is none and @plants.map(plant => plant.id.seed).has(seed) { return }
+
+  id = PlantId { day, origin: :wild, bed: @nearest_free(bed) else bed, seed }
+  @come_up(id, @room_near(bed), :crossed(mother.id, partner.id, id), helper => {
+    mother.care_by(helper, mother.flower_nights) + partner.care_by(helper, partner.flower_nights)
+  })
+}
+
+fn Model.come_up(
+  edit self,
+  id: PlantId,
+  place: Place,
+  happening: Happening,
+  care_by: fn(Gardener) -> List<Care>,
+) {
+  helpers = Gardener.all.filter(helper => not care_by(helper).is_empty())
+  @plants.push(Specimen { id, place, helpers })
+  for helper in helpers { @thank(id.day, happening, helper, care_by(helper)) }
+}
+
+fn Model.drawn(self, today: Day) -> List<Plant> {
+  @plants.map(plant => Plant {
+    id: plant.id,
+    place: plant.place,
+    stage: plant.stage(),
+    is_damp: not plant.waterers(today).is_empty(),
+  })
+}
+
+// Compares the plants and both diaries with the model's, on each day up to `last_day`.
+pub fn expect_plain_rules(garden: Garden, last_day: Day) {
+  actions = garden.actions()
+  var model = Model {}
+  for today in 0..=last_day {
+    for action in actions.filter(action => action.day == today) { model.act(action) }
+    expect garden.plants(today) == model.drawn(today)
+    for reader in Gardener.all {
+      expect garden.diary(reader, today) == model.entries.filter(entry => entry.helper != reader)
+    }
+
+    model.sleep(today)
+  }
+}
