@@ -129,15 +129,32 @@ fn could_have_watered(action: Action, plant: PlantId) -> Bool {
   }
 }
 
-fn is_earned(care: Care, helpers_actions: [Action], diary: [Entry]) -> Bool {
+// The nights before `day` that the helper's water may have covered, and that the reader's didn't.
+fn nights_owed(done: [Action], helper: Gardener, plant: PlantId, day: Day) -> Int {
+  var theirs = Set<Day>(), ours = Set<Day>()
+  for action in done.filter(action => could_have_watered(action, plant)) {
+    nights = [action.day, action.day + 1, action.day + 2].filter(night => plant.day <= night < day)
+    if action.gardener == helper {
+      theirs.extend(nights)
+    } else if action.day >= plant.day and (plant.origin != :wild or action.deed == :water(plant)) {
+      ours.extend(nights)
+    }
+  }
+
+  theirs.difference(ours).size
+}
+
+fn is_earned(care: Care, entry: Entry, done: [Action], diary: [Entry]) -> Bool {
   match care {
-    :planted(plant) => helpers_actions.any(
-      action => action.deed is :plant(bed, seed) and action.sown(bed, seed) == plant
+    :planted(plant) => done.any(
+      action => action.gardener == entry.helper
+        and action.deed is :plant(bed, seed)
+        and action.sown(bed, seed) == plant
     )
-    :watered(plant, nights) =>
-      1 <= nights <= 3 * helpers_actions.count(action => could_have_watered(action, plant))
+    :watered(plant, nights) => 1 <= nights <= plant.seed.species.nights_to_flower
+      and nights <= nights_owed(done, entry.helper, plant, entry.day)
     :brought_about(plant) => diary.any(
-      entry => entry.happening is :spread(_, young) | :crossed(_, _, young) and young == plant
+      birth => birth.happening is :spread(_, young) | :crossed(_, _, young) and young == plant
     )
   }
 }
@@ -148,8 +165,9 @@ test "the diary thanks the other person only for what they had done by then" {
     diary = season.gardens[0].diary(reader, last_day)
     expect not diary.is_empty()
     for entry in diary {
-      theirs = season.done.filter(action => action.gardener != reader and action.day < entry.day)
-      expect entry.care.all(care => is_earned(care, theirs, diary))
+      done = season.done.filter(action => action.day < entry.day)
+      expect entry.helper != reader
+      expect entry.care.all(care => is_earned(care, entry, done, diary))
     }
 
     alone = garden_of(season.done.filter(action => action.gardener == reader))
