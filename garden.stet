@@ -62,6 +62,13 @@ export fn Garden.receive(edit self, news: [Action]) {
 export fn Garden.actions(self) -> List<Action> {
   claim every action: Action { result.has(action) == @knows(action) }
 
+  // Each is there once, in the order of its day and turn.
+  claim every j in 0..result.size {
+    every i in 0..j {
+      result[i] != result[j] and (result[i].day, result[i].turn) <= (result[j].day, result[j].turn)
+    }
+  }
+
   @log.actions
 }
 
@@ -69,9 +76,7 @@ export fn Garden.actions(self) -> List<Action> {
 export fn Garden.plant(edit self, gardener: Gardener, today: Day, bed: Bed, seed: Seed) -> Action
     fails Refusal {
   // A seed is never refused for want of room.
-  claim if fails {
-    @log.actions.any(action => action.day == today and action.turn == u32.max_value())
-  }
+  claim fails == (old self).is_out_of_turns(today)
 
   claim if succeeds {
     is_recorded(old self, self, result, gardener, today, :plant(bed, seed))
@@ -85,6 +90,11 @@ export fn Garden.plant(edit self, gardener: Gardener, today: Day, bed: Bed, seed
 // Waters one of today's plants, and returns the action to send to the other device.
 export fn Garden.water(edit self, gardener: Gardener, today: Day, id: PlantId) -> Action
     fails Refusal {
+  // Any plant that's shown can be watered.
+  claim succeeds
+    == ((old self).plants(today).any(plant => plant.id == id)
+      and not (old self).is_out_of_turns(today))
+
   claim if succeeds {
     is_recorded(old self, self, result, gardener, today, :water(id))
   }
@@ -113,6 +123,11 @@ export fn Garden.basket(self, gardener: Gardener) -> List<Flower> {
   claim every flower: Flower {
     result.has(flower)
       == @knows(Action { day: flower.day, turn: flower.turn, gardener, deed: :pick(flower.plant) })
+  }
+
+  // No flower is there twice.
+  claim every j in 0..result.size {
+    every i in 0..j { result[i] != result[j] }
   }
 
   @log.actions.filter_map(action => {
@@ -169,7 +184,12 @@ fn Garden.record(edit self, gardener: Gardener, day: Day, deed: Deed) -> Action 
 
 spec fn Garden.knows(self, action: Action) -> Bool { @log.actions.has(action) }
 
-// The action is the one that was asked for, and it's new, so it can't be mistaken for a duplicate.
+spec fn Garden.is_out_of_turns(self, day: Day) -> Bool {
+  @log.actions.any(action => action.day == day and action.turn == u32.max_value())
+}
+
+// The action is the one that was asked for, and nothing else was added. Its turn comes after all
+// that were known of its day, so it can't be mistaken for a duplicate.
 spec fn is_recorded(
   before: Garden,
   after: Garden,
@@ -179,6 +199,9 @@ spec fn is_recorded(
   deed: Deed,
 ) -> Bool {
   action == Action { day, turn: action.turn, gardener, deed }
-    and after.knows(action)
     and not before.knows(action)
+    and before.log.actions.all(known => known.day != day or known.turn < action.turn)
+    and every other: Action {
+      after.knows(other) == (other == action or before.knows(other))
+    }
 }
