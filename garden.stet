@@ -108,6 +108,11 @@ export fn Garden.water(edit self, gardener: Gardener, today: Day, id: PlantId) -
 // Picks a flower that's open today, and returns the action to send to the other device.
 export fn Garden.pick(edit self, gardener: Gardener, today: Day, id: PlantId) -> Action
     fails Refusal {
+  // Any flower that's shown as open can be picked.
+  claim succeeds
+    == ((old self).plants(today).any(plant => plant.id == id and plant.stage == :open)
+      and not (old self).is_out_of_turns(today))
+
   claim if succeeds {
     is_recorded(old self, self, result, gardener, today, :pick(id))
   }
@@ -150,6 +155,23 @@ export fn Garden.plants(self, today: Day) -> List<Plant> {
           == PlantId { day: action.day, origin: :sown(action.gardener, action.turn), bed, seed }
       )
     }
+  }
+
+  // Every plant that isn't wild was really planted by then.
+  claim every plant in result {
+    if plant.id.origin is :sown(gardener, turn) {
+      plant.id.day <= today and @knows(Action {
+        day: plant.id.day,
+        turn,
+        gardener,
+        deed: :plant(plant.id.bed, plant.id.seed),
+      })
+    }
+  }
+
+  // No plant is there twice, and so a name never stands for two.
+  claim every j in 0..result.size {
+    every i in 0..j { result[i].id != result[j].id }
   }
 
   // No two plants share a bed or a pot.

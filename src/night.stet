@@ -7,6 +7,8 @@ import ./plot { Occupant, Plot }
 
 // Passes the night that ends on the morning of `day`, and adds what happened to `events`.
 pub fn pass_night(edit plot: Plot, edit events: List<Event>, day: Day) {
+  claim plot.follows(old plot)
+
   for (plant, ripening) in plot.grow() {
     credits = plant.credits(ripening.nights)
     if ripening.has_opened {

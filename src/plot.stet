@@ -34,6 +34,11 @@ pub type Plot { pub readonly plants: List<Occupant>, pots_used: Int }
   claim every j in 0..@plants.size {
     every i in 0..j { @plants[i].place != @plants[j].place }
   }
+  claim every j in 0..@plants.size {
+    every i in 0..j { @plants[i].id != @plants[j].id }
+  }
+  // A bed is never cleared, which is why a wild plant in a free bed has a new name.
+  claim every plant in @plants { @is_taken(plant.id.bed) }
   claim every plant in @plants {
     if plant.place is :pot(number) { number < @pots_used }
   }
@@ -42,10 +47,29 @@ pub fn Plot.new() -> Plot { Plot { plants: [], pots_used: 0 } }
 
 pub spec fn Plot.holds(self, id: PlantId) -> Bool { @plants.any(plant => plant.id == id) }
 
+pub spec fn Plot.is_taken(self, bed: Bed) -> Bool { @plants.any(plant => plant.place == :bed(bed)) }
+
+pub spec fn Plot.is_full(self) -> Bool {
+  every bed: Bed { @is_taken(bed) }
+}
+
+// It has the plants that it had before, and any others are wild.
+pub spec fn Plot.follows(self, before: Plot) -> Bool {
+  @plants.size >= before.plants.size and every at, plant in @plants {
+    if at < before.plants.size {
+      plant.id == before.plants[at].id
+    } else {
+      plant.id.origin == :wild
+    }
+  }
+}
+
 // Adds a gardener's planting, and waters it in. If its bed is taken, one of the two plants moves.
 pub fn Plot.sow(edit self, gardener: Gardener, id: PlantId) {
-  claim @holds(id)
-  claim every plant in old @plants { @holds(plant.id) }
+  proved require not @holds(id)
+
+  claim @plants.size == (old @plants).size + 1 and @plants[@plants.size - 1].id == id
+  claim every at, plant in old @plants { @plants[at].id == plant.id }
 
   var place: Place = :bed(id.bed)
   if @find_in(id.bed) is some(at) {
@@ -85,6 +109,9 @@ pub fn Plot.grow(edit self) -> List<(Occupant, Ripening)> {
 
 // Adds a plant that came up by itself, in dry soil, as near to a bed as there's room.
 pub fn Plot.add_wild(edit self, day: Day, near: Bed, seed: Seed, credits: [Credit]) -> PlantId {
+  // One in a pot is named after a bed that's taken, so only its kind can tell it from the others.
+  proved require not @is_full() or @plants.all(plant => plant.id.seed != seed)
+
   place = @spare_place(near)
   if place is :pot(_) { @pots_used += 1 }
   id = PlantId { day, origin: :wild, bed: if place is :bed(bed) { bed } else { near }, seed }
@@ -122,6 +149,11 @@ fn Plot.spare_place(self, near: Bed) -> Place {
   :bed(nearest)
 }
 
-pub fn Plot.free_beds(self) -> List<Bed> { all_beds.filter(bed => @find_in(bed) is none) }
+pub fn Plot.free_beds(self) -> List<Bed> {
+  claim every bed: Bed { result.has(bed) == not @is_taken(bed) }
+  claim result.is_empty() == @is_full()
+
+  all_beds.filter(bed => @find_in(bed) is none)
+}
 
 fn Plot.find_in(self, bed: Bed) -> Int? { @plants.find_where(plant => plant.place == :bed(bed)) }
