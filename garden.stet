@@ -179,6 +179,11 @@ export fn Garden.plants(self, today: Day) -> List<Plant> {
     every i in 0..j { result[i].place != result[j].place }
   }
 
+  // Nothing is in a pot while a bed is free.
+  claim if result.any(plant => plant.place is :pot(_)) {
+    every bed: Bed { result.any(plant => plant.place == :bed(bed)) }
+  }
+
   replay(@log.actions, today).plot.plants.map(plant => Plant {
     id: plant.id,
     place: plant.place,

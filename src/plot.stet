@@ -37,6 +37,7 @@ pub type Plot { pub readonly plants: List<Occupant>, pots_used: Int }
   claim every j in 0..@plants.size {
     every i in 0..j { @plants[i].id != @plants[j].id }
   }
+  claim if @plants.any(plant => plant.place is :pot(_)) { @is_full() }
   // A bed is never cleared, which is why a wild plant in a free bed has a new name.
   claim every plant in @plants { @is_taken(plant.id.bed) }
   claim every plant in @plants {
@@ -69,7 +70,17 @@ pub fn Plot.sow(edit self, gardener: Gardener, id: PlantId) {
   proved require not @holds(id)
 
   claim @plants.size == (old @plants).size + 1 and @plants[@plants.size - 1].id == id
-  claim every at, plant in old @plants { @plants[at].id == plant.id }
+
+  // Other plants can only be moved, and never one that the other person sowed.
+  claim every at, plant in old @plants {
+    identical(@plants[at], Occupant { ..plant, place: @plants[at].place })
+  }
+
+  claim every at, plant in old @plants {
+    if plant.place != :bed(id.bed) or (plant.id.origin is :sown(sower, _) and sower != gardener) {
+      @plants[at].place == plant.place
+    }
+  }
 
   var place: Place = :bed(id.bed)
   if @find_in(id.bed) is some(at) {
@@ -144,6 +155,7 @@ fn gives_way(occupant: PlantId, gardener: Gardener) -> Bool {
 // The nearest free bed, or else a new pot.
 fn Plot.spare_place(self, near: Bed) -> Place {
   claim every plant in @plants { plant.place != result }
+  claim (result is :pot(_)) == @is_full()
 
   nearest = @free_beds().min_by(bed => bed.distance(near)) else return :pot(@pots_used)
   :bed(nearest)

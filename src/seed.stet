@@ -20,6 +20,8 @@ Seed is Shown {
 
 // The seedling of two flowers has its mother's species, and one pigment from each of them.
 pub fn Seed.crossed_with(self, partner: Seed) -> Seed {
+  claim never panics
+
   Seed { species: @species, color: mix(pigments(@color).0, pigments(partner.color).1) }
 }
 
