@@ -10,6 +10,7 @@ import ./src/growth { Stage }
 import ./src/log { ActionLog }
 import ./src/replay { replay }
 import ./src/seed { Seed }
+import ./src/thanks { cared_for, gave_rise_to, involves, is_sower, was_sown }
 
 part laws
 
@@ -159,14 +160,7 @@ export fn Garden.plants(self, today: Day) -> List<Plant> {
 
   // Every plant that isn't wild was really planted by then.
   claim every plant in result {
-    if plant.id.origin is :sown(gardener, turn) {
-      plant.id.day <= today and @knows(Action {
-        day: plant.id.day,
-        turn,
-        gardener,
-        deed: :plant(plant.id.bed, plant.id.seed),
-      })
-    }
+    if plant.id.origin != :wild { plant.id.day <= today and was_sown(@log.actions, plant.id) }
   }
 
   // No plant is there twice, and so a name never stands for two.
@@ -195,6 +189,32 @@ export fn Garden.plants(self, today: Day) -> List<Plant> {
 // What the other gardener's care has made possible up to today, oldest first. Late news can rewrite
 // it.
 export fn Garden.diary(self, reader: Gardener, today: Day) -> List<Entry> {
+  // Each entry thanks the other person, for care of plants that had a part in what happened.
+  claim every entry in result {
+    entry.helper != reader
+      and entry.day <= today
+      and not entry.care.is_empty()
+      and every care in entry.care {
+        involves(entry.happening, cared_for(care)) and cared_for(care).day < entry.day
+      }
+  }
+
+  // If it says that they planted something, they did.
+  claim every entry in result {
+    every care in entry.care {
+      if care is :planted(id) { is_sower(entry.helper, id) and was_sown(@log.actions, id) }
+    }
+  }
+
+  // If it says that they helped a plant come up, an earlier day's entry says how.
+  claim every entry in result {
+    every care in entry.care {
+      if care is :brought_about(id) {
+        result.any(birth => birth.day == id.day and gave_rise_to(birth.happening, id))
+      }
+    }
+  }
+
   replay(@log.actions, today).events.filter_map(event => event.entry_for(reader))
 }
 

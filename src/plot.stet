@@ -15,6 +15,8 @@ pub data Occupant {
 
 // Who started this plant, and whose water it depended on during some nights of its growth.
 pub fn Occupant.credits(self, nights: [Waterer]) -> List<Credit> {
+  claim every credit in result { @accounts_for(credit) }
+
   start: Care = if @id.origin == :wild { :brought_about(@id) } else { :planted(@id) }
   var credits = @started_by.map(gardener => Credit { gardener, care: start })
   for gardener in Gardener.all {
@@ -25,6 +27,15 @@ pub fn Occupant.credits(self, nights: [Waterer]) -> List<Credit> {
   }
 
   credits
+}
+
+// The credit is for this plant, and if it's for its start, it goes to someone who started it.
+pub spec fn Occupant.accounts_for(self, credit: Credit) -> Bool {
+  match credit.care {
+    :planted(id) => id == @id and id.origin != :wild and @started_by.has(credit.gardener)
+    :brought_about(id) => id == @id and id.origin == :wild and @started_by.has(credit.gardener)
+    :watered(id, _) => id == @id
+  }
 }
 
 pub fn Occupant.flower_credits(self) -> List<Credit> { @credits(@growth.flower_nights) }
@@ -108,6 +119,13 @@ pub fn Plot.pick(edit self, id: PlantId) -> Occupant? {
 
 // Grows each plant for a night, and returns those that ripened.
 pub fn Plot.grow(edit self) -> List<(Occupant, Ripening)> {
+  claim @plants.size == (old @plants).size
+  claim every at, plant in old @plants {
+    identical(@plants[at], Occupant { ..plant, growth: @plants[at].growth })
+  }
+
+  claim every pair in result { @plants.has(pair.0) }
+
   var ripe = List<(Occupant, Ripening)>()
   for edit plant in @plants {
     if plant.growth.pass_night(plant.id.seed.species) is some(ripening) {
@@ -122,6 +140,16 @@ pub fn Plot.grow(edit self) -> List<(Occupant, Ripening)> {
 pub fn Plot.add_wild(edit self, day: Day, near: Bed, seed: Seed, credits: [Credit]) -> PlantId {
   // One in a pot is named after a bed that's taken, so only its kind can tell it from the others.
   proved require not @is_full() or @plants.all(plant => plant.id.seed != seed)
+
+  claim result.day == day and result.origin == :wild
+  claim @plants.size == (old @plants).size + 1
+  claim every at, plant in old @plants { @plants[at] == plant }
+
+  claim @plants[@plants.size - 1].id == result and @plants[@plants.size - 1].growth == Growth.new()
+  claim every gardener: Gardener {
+    @plants[@plants.size - 1].started_by.has(gardener)
+      == credits.any(credit => credit.gardener == gardener)
+  }
 
   place = @spare_place(near)
   if place is :pot(_) { @pots_used += 1 }
