@@ -10,7 +10,7 @@ import ./src/growth { Stage }
 import ./src/log { ActionLog }
 import ./src/replay { replay }
 import ./src/seed { Seed }
-import ./src/thanks { cared_for, gave_rise_to, involves, is_sower, was_sown }
+import ./src/thanks { cared_for, gave_rise_to, involves, is_sower, nights_owed, was_sown }
 
 part laws
 
@@ -211,6 +211,17 @@ export fn Garden.diary(self, reader: Gardener, today: Day) -> List<Entry> {
     every care in entry.care {
       if care is :brought_about(id) {
         result.any(birth => birth.day == id.day and gave_rise_to(birth.happening, id))
+      }
+    }
+  }
+
+  // If it says that they kept a plant watered for some nights, then by that day the plant had had
+  // as many on their water and without the reader's. It's never more than one flower takes.
+  claim every entry in result {
+    every care in entry.care {
+      if care is :watered(id, nights) {
+        1 <= nights <= id.seed.species.nights_to_flower
+          and nights <= nights_owed(@log.actions, entry.helper, id, entry.day)
       }
     }
   }

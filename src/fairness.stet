@@ -2,6 +2,14 @@
 
 part of replay
 
+// What holds all through a replay, once the first `done` actions have been applied.
+spec fn History.is_fair(self, actions: [Action], done: Int, today: Day) -> Bool {
+  @has_fair_starts(today)
+    and @credits_starts_fairly(today)
+    and @counts_water(actions, done, today)
+    and @credits_water_fairly(actions)
+}
+
 // On the day that a wild plant came up, an event gave this gardener credit for that.
 pub spec fn helped_up(events: [Event], gardener: Gardener, id: PlantId) -> Bool {
   events.any(event => is_birth(event, gardener, id))
@@ -33,5 +41,122 @@ spec fn History.has_fair_starts(self, today: Day) -> Bool {
           is_sower(gardener, plant.id)
         }
       }
+  }
+}
+
+// The plant's counters agree with the actions, of which the first `done` have been replayed.
+spec fn is_water_counted(
+  plant: Occupant,
+  gardener: Gardener,
+  actions: [Action],
+  done: Int,
+  today: Int,
+) -> Bool {
+  left = plant.growth.water_left(gardener)
+  plant.growth.nights_alone(gardener) <= nights_owed(actions, gardener, plant.id, today)
+    and (left == 0 or any action in actions {
+      action.gardener == gardener
+        and may_water(action, plant.id)
+        and action.day <= today
+        and today + left <= action.day + 3
+    })
+    and every at, action in actions {
+      if at < done and action.gardener == gardener and surely_waters(action, plant.id) {
+        today + left >= action.day + 3
+      }
+    }
+}
+
+spec fn History.counts_water(self, actions: [Action], done: Int, today: Int) -> Bool {
+  every plant in @plot.plants {
+    every gardener: Gardener { is_water_counted(plant, gardener, actions, done, today) }
+  }
+}
+
+pub spec fn History.credits_water_fairly(self, actions: [Action]) -> Bool {
+  every event in @events {
+    every credit in event.credits {
+      if credit.care is :watered(id, nights) {
+        1 <= nights <= id.seed.species.nights_to_flower
+          and nights <= nights_owed(actions, credit.gardener, id, event.day)
+      }
+    }
+  }
+}
+
+// The first `done` actions are dated `from` or before, and the rest `to` or after.
+spec fn is_quiet(actions: [Action], done: Int, from: Int, to: Int) -> Bool {
+  every at, action in actions {
+    if at < done { action.day <= from } else { action.day >= to }
+  }
+}
+
+spec fn History.is_dry_within(self, nights: Int) -> Bool {
+  every plant in @plot.plants {
+    every gardener: Gardener { plant.growth.water_left(gardener) <= nights }
+  }
+}
+
+proof fn owed_only_grows(actions: [Action], helper: Gardener, id: PlantId, from: Int, to: Int) {
+  require from <= to
+  decreases to - from
+
+  claim nights_owed(actions, helper, id, from) <= nights_owed(actions, helper, id, to)
+
+  if from < to { owed_only_grows(actions, helper, id, from, to - 1) }
+}
+
+proof fn plant_sleeps(
+  evening: Occupant,
+  morning: Occupant,
+  gardener: Gardener,
+  actions: [Action],
+  done: Int,
+  day: Int,
+) {
+  require is_quiet(actions, done, day, day + 1), evening.id.day <= day
+  require every anyone: Gardener { is_water_counted(evening, anyone, actions, done, day) }
+  require morning.id == evening.id, morning.growth.is_night_after(evening.growth)
+
+  claim evening.growth.nights_alone_by_morning(gardener)
+    <= nights_owed(actions, gardener, evening.id, day + 1)
+  claim is_water_counted(morning, gardener, actions, done, day + 1)
+
+  prove is_water_counted(evening, :child, actions, done, day)
+  prove is_water_counted(evening, :parent, actions, done, day)
+}
+
+proof fn night_is_fair(evening: History, morning: History, actions: [Action], done: Int, day: Day) {
+  require day > 0, is_quiet(actions, done, day - 1, day)
+  require every plant in evening.plot.plants { plant.id.day < day }
+  require evening.counts_water(actions, done, day - 1), evening.credits_water_fairly(actions)
+  require is_night(evening.plot, evening.events, morning.plot, morning.events, day)
+
+  claim morning.counts_water(actions, done, day)
+  claim morning.credits_water_fairly(actions)
+
+  prove every at, plant in evening.plot.plants {
+    every gardener: Gardener {
+      plant.growth.nights_alone_by_morning(gardener)
+          <= nights_owed(actions, gardener, plant.id, day)
+        and is_water_counted(morning.plot.plants[at], gardener, actions, done, day)
+    }
+  } by {
+    plant_sleeps(plant, morning.plot.plants[at], :child, actions, done, day - 1)
+    plant_sleeps(plant, morning.plot.plants[at], :parent, actions, done, day - 1)
+  }
+}
+
+// This is why the replay may skip the nights after the soil has dried.
+proof fn dry_nights_are_fair(history: History, actions: [Action], done: Int, from: Int, to: Int) {
+  require from <= to, history.is_dry_within(0), history.counts_water(actions, done, from)
+
+  claim history.counts_water(actions, done, to)
+
+  prove every plant in history.plot.plants {
+    every gardener: Gardener { is_water_counted(plant, gardener, actions, done, to) }
+  } by {
+    owed_only_grows(actions, :child, plant.id, from, to)
+    owed_only_grows(actions, :parent, plant.id, from, to)
   }
 }

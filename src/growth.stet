@@ -26,6 +26,40 @@ pub type Growth {
 
 pub fn Growth.new() -> Growth { Growth {} }
 
+pub spec fn Growth.water_left(self, gardener: Gardener) -> Int {
+  if gardener == :child { @childs_water } else { @parents_water }
+}
+
+// The most nights of water that this gardener could be thanked for, for a flower or a runner.
+pub spec fn Growth.nights_alone(self, gardener: Gardener) -> Int {
+  max(
+    @nights.count(waterer => waterer == :only(gardener)),
+    @flower_nights.count(waterer => waterer == :only(gardener)),
+  )
+}
+
+pub spec fn Growth.nights_alone_by_morning(self, gardener: Gardener) -> Int {
+  @nights_alone(gardener) + Int(@water_left(gardener) > 0 and @water_left(gardener.other()) == 0)
+}
+
+pub spec fn Growth.is_night_after(self, evening: Growth) -> Bool {
+  every gardener: Gardener {
+    @water_left(gardener) == max(evening.water_left(gardener) - 1, 0)
+      and @nights_alone(gardener) <= evening.nights_alone_by_morning(gardener)
+  }
+}
+
+pub spec fn Growth.suits(self, species: Species) -> Bool {
+  @nights.size < species.nights_to_flower and @flower_nights.size <= species.nights_to_flower
+}
+
+// These nights are few enough for one flower, and by morning each of them is owed.
+pub spec fn Growth.can_ripen_on(self, nights: [Waterer], species: Species) -> Bool {
+  nights.size <= species.nights_to_flower and every gardener: Gardener {
+    nights.count(waterer => waterer == :only(gardener)) <= @nights_alone_by_morning(gardener)
+  }
+}
+
 pub fn Growth.is_damp(self) -> Bool { @waterer() is not none }
 
 pub fn Growth.water(edit self, gardener: Gardener) {
@@ -43,6 +77,18 @@ pub fn Growth.cut_flower(edit self) -> Bool {
 }
 
 pub fn Growth.pass_night(edit self, species: Species) -> Ripening? {
+  proved require @suits(species)
+
+  claim @suits(species) and @is_night_after(old self)
+  claim if result is some(ripening) { (old self).can_ripen_on(ripening.nights, species) }
+
+  // No night counts toward two ripenings.
+  claim if result is some(ripening) {
+    ripening.nights.size == species.nights_to_flower
+      and (old @nights).is_prefix_of(ripening.nights)
+      and @nights.is_empty()
+  }
+
   waterer = try @waterer()
   if @childs_water > 0 { @childs_water -= 1 }
   if @parents_water > 0 { @parents_water -= 1 }

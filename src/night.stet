@@ -7,76 +7,61 @@ import ./growth { Growth }
 import ./plot { Occupant, Plot }
 import ./thanks { cared_for, gave_rise_to, involves }
 
+part night_laws
+
 // Passes the night that ends on the morning of `day`, and adds what happened to `events`.
 pub fn pass_night(edit plot: Plot, edit events: List<Event>, day: Day) {
   claim plot.follows(old plot)
 
   claim is_night(old plot, old events, plot, events, day)
 
-  for (plant, ripening) in plot.grow() {
+  ripe = plot.grow()
+  spec grown = plot
+  for (plant, ripening) in ripe {
+    invariant every at, each_plant in grown.plants { plot.plants.get(at) == each_plant }
     invariant is_night(old plot, old events, plot, events, day)
 
     credits = plant.credits(ripening.nights)
+    prove every credit in credits {
+      cared_for(credit.care) == plant.id
+        and (old plot).plants.any(
+          was => was.accounts_for(credit) and is_owed_by_morning(was, credit)
+        )
+    }
+
     if ripening.has_opened {
+      proof add_event(
+        old plot,
+        old events,
+        plot,
+        events,
+        Event { day, happening: :opened(plant.id), credits },
+        day,
+      )
       events.push(Event { day, happening: :opened(plant.id), credits })
     }
 
+    spec before = plot
     offspring = if plant.id.seed.species == :vine {
       spread(edit plot, day, plant, credits)
     } else {
       cross(edit plot, day, plant)
     }
 
-    if offspring is some(event) { events.push(event) }
-  }
-}
-
-pub spec fn is_birth(event: Event, gardener: Gardener, id: PlantId) -> Bool {
-  event.day == id.day
-    and gave_rise_to(event.happening, id)
-    and event.credits.any(credit => credit.gardener == gardener)
-}
-
-// All of an event's credits are for plants that had a part in it, and were there the day before.
-pub spec fn stems_from(event: Event, evening: Plot) -> Bool {
-  every credit in event.credits {
-    involves(event.happening, cared_for(credit.care))
-      and evening.plants.any(plant => plant.accounts_for(credit))
-  }
-}
-
-// What a night may do to the plants and the events.
-pub spec fn is_night(
-  evening: Plot,
-  earlier: [Event],
-  morning: Plot,
-  events: [Event],
-  day: Day,
-) -> Bool {
-  morning.plants.size >= evening.plants.size
-    and events.size >= earlier.size
-    and (every at, plant in morning.plants {
-      if at < evening.plants.size {
-        plant.id == evening.plants[at].id and plant.started_by == evening.plants[at].started_by
-      } else {
-        plant.id.origin == :wild
-          and plant.id.day == day
-          and plant.growth == Growth.new()
-          and every gardener in plant.started_by {
-            events.any(event => is_birth(event, gardener, plant.id))
-          }
-      }
-    })
-    and every at, event in events {
-      if at < earlier.size {
-        event == earlier[at]
-      } else {
-        event.day == day and stems_from(event, evening)
-      }
+    if offspring is some(event) {
+      prove stems_from(event, old plot)
+      proof add_offspring(old plot, old events, before, plot, events, event, day)
+      events.push(event)
     }
+  }
 }
 
 fn spread(edit plot: Plot, day: Day, vine: Occupant, credits: [Credit]) -> Event? {
+  claim is_offspring(old plot, plot, result, day)
+  claim if result is some(event) {
+    involves(event.happening, vine.id) and event.credits == credits
+  }
+
   :bed(bed) = vine.place else return none
   if not plot.free_beds().any(free => free.touches(bed)) { return none }
 
@@ -85,6 +70,17 @@ fn spread(edit plot: Plot, day: Day, vine: Occupant, credits: [Credit]) -> Event
 }
 
 fn cross(edit plot: Plot, day: Day, mother: Occupant) -> Event? {
+  proved require plot.plants.has(mother)
+
+  claim is_offspring(old plot, plot, result, day)
+  claim if result is some(event) {
+    every credit in event.credits {
+      involves(event.happening, cared_for(credit.care)) and any plant in old plot.plants {
+        (plant == mother or plant.growth.stage == :open) and is_for_flower(credit, plant)
+      }
+    }
+  }
+
   :bed(bed) = mother.place else return none
 
   // A neighbor of another color is preferred, since that can make something new.

@@ -3,8 +3,9 @@
 import ./action { Day, Gardener, PlantId }
 import ./bed { Bed, Place, all_beds }
 import ./diary { Care, Credit }
-import ./growth { Growth, Ripening, Waterer }
+import ./growth { Growth, Ripening, Waterer, damp_nights }
 import ./seed { Seed }
+import ./thanks { may_reach }
 
 pub data Occupant {
   id: PlantId,
@@ -16,6 +17,11 @@ pub data Occupant {
 // Who started this plant, and whose water it depended on during some nights of its growth.
 pub fn Occupant.credits(self, nights: [Waterer]) -> List<Credit> {
   claim every credit in result { @accounts_for(credit) }
+  claim every credit in result {
+    if credit.care is :watered(_, count) {
+      1 <= count == nights.count(waterer => waterer == :only(credit.gardener))
+    }
+  }
 
   start: Care = if @id.origin == :wild { :brought_about(@id) } else { :planted(@id) }
   var credits = @started_by.map(gardener => Credit { gardener, care: start })
@@ -51,6 +57,7 @@ pub type Plot { pub readonly plants: List<Occupant>, pots_used: Int }
   claim if @plants.any(plant => plant.place is :pot(_)) { @is_full() }
   // A bed is never cleared, which is why a wild plant in a free bed has a new name.
   claim every plant in @plants { @is_taken(plant.id.bed) }
+  claim every plant in @plants { plant.growth.suits(plant.id.seed.species) }
   claim every plant in @plants {
     if plant.place is :pot(number) { number < @pots_used }
   }
@@ -106,6 +113,13 @@ pub fn Plot.sow(edit self, gardener: Gardener, id: PlantId) {
 }
 
 pub fn Plot.water(edit self, gardener: Gardener, id: PlantId) {
+  // It goes to the plant of that name if there is one, and never to one that doesn't look like it.
+  claim every at, plant in old @plants {
+    if plant.id == id { @plants[at].growth.water_left(gardener) == damp_nights }
+  }
+
+  claim every at, plant in old @plants { may_reach(id, plant.id) or @plants[at] == plant }
+
   // The watering may have arrived ahead of the planting. It counts once that comes.
   if @find(id) is some(at) { @plants[at].growth.water(gardener) }
 }
@@ -122,9 +136,14 @@ pub fn Plot.grow(edit self) -> List<(Occupant, Ripening)> {
   claim @plants.size == (old @plants).size
   claim every at, plant in old @plants {
     identical(@plants[at], Occupant { ..plant, growth: @plants[at].growth })
+      and @plants[at].growth.is_night_after(plant.growth)
   }
 
-  claim every pair in result { @plants.has(pair.0) }
+  claim every pair in result {
+    any at, plant in old @plants {
+      pair.0 == @plants[at] and plant.growth.can_ripen_on(pair.1.nights, plant.id.seed.species)
+    }
+  }
 
   var ripe = List<(Occupant, Ripening)>()
   for edit plant in @plants {

@@ -3,9 +3,9 @@
 import ./action { Action, Day, Gardener, PlantId, comes_before }
 import ./diary { Event, Happening }
 import ./growth { damp_nights }
-import ./night { is_birth, pass_night }
-import ./plot { Plot }
-import ./thanks { cared_for, involves, is_sower, was_sown }
+import ./night { is_birth, is_night, pass_night }
+import ./plot { Occupant, Plot }
+import ./thanks { cared_for, involves, is_sower, may_water, nights_owed, surely_waters, was_sown }
 
 part fairness
 
@@ -25,32 +25,36 @@ pub fn replay(actions: [Action], today: Day) -> History {
     }
   }
 
-  claim result.credits_starts_fairly(today)
+  claim result.credits_starts_fairly(today) and result.credits_water_fairly(actions)
 
   var history = History { plot: Plot.new(), events: [] }, day: Day = 0
+  spec var done = 0
   for at, action in actions {
     invariant every plant in history.plot.plants {
       plant.id.origin == :wild or (plant.id.day <= today and was_sown(actions[..at], plant.id))
     }
 
-    invariant day <= today and every later in actions[at..] { day <= later.day }
-    invariant history.has_fair_starts(day) and history.credits_starts_fairly(day)
+    invariant done <= at and (done == at or actions[done].day > today)
+    invariant day <= today and is_quiet(actions, done, day, day)
+    invariant history.is_fair(actions, done, day)
 
     if action.day > today { continue }
-    history.pass_nights(day, action.day)
+    history.pass_nights(day, action.day, proof_only(actions), proof_only(done))
     day = action.day
-    history.apply(action)
+    history.apply(action, proof_only(actions), proof_only(done))
+    spec done += 1
   }
 
-  history.pass_nights(day, today)
+  history.pass_nights(day, today, proof_only(actions), proof_only(done))
   history
 }
 
-fn History.apply(edit self, action: Action) {
+fn History.apply(edit self, action: Action, actions: ProofOnly<[Action]>, done: ProofOnly<Int>) {
+  proved require actions.strictly_sorted(comes_before) and actions.get(done) == action
   proved require if action.deed is :plant(bed, seed) { not @plot.holds(action.sown(bed, seed)) }
-  proved require @has_fair_starts(action.day) and @credits_starts_fairly(action.day)
+  proved require @is_fair(actions, done, action.day)
 
-  claim @has_fair_starts(action.day) and @credits_starts_fairly(action.day)
+  claim @is_fair(actions, done + 1, action.day)
   claim every plant in old @plot.plants { @plot.holds(plant.id) }
   claim every plant in @plot.plants {
     (old @plot).holds(plant.id)
@@ -68,15 +72,27 @@ fn History.apply(edit self, action: Action) {
 }
 
 // Nothing changes once all of the soil is dry, so a long silence or a wrong clock costs no time.
-fn History.pass_nights(edit self, from: Day, to: Day) {
-  proved require from <= to and @has_fair_starts(from) and @credits_starts_fairly(from)
+fn History.pass_nights(
+  edit self,
+  from: Day,
+  to: Day,
+  actions: ProofOnly<[Action]>,
+  done: ProofOnly<Int>,
+) {
+  proved require from <= to and is_quiet(actions, done, from, to) and @is_fair(actions, done, from)
 
-  claim @plot.follows(old @plot)
-  claim @has_fair_starts(to) and @credits_starts_fairly(to)
+  claim @plot.follows(old @plot) and @is_fair(actions, done, to)
 
   for evening in Int(from)..min(Int(to), Int(from) + damp_nights) {
-    invariant @has_fair_starts(Day(evening)) and @credits_starts_fairly(Day(evening))
+    invariant @is_fair(actions, done, Day(evening))
+    invariant @is_dry_within(from + damp_nights - evening)
 
+    spec before = self
     pass_night(edit @plot, edit @events, Day(evening + 1))
+    proof night_is_fair(before, self, actions, done, Day(evening + 1))
+  }
+
+  proof if to > from + damp_nights {
+    dry_nights_are_fair(self, actions, done, from + damp_nights, to)
   }
 }

@@ -30,3 +30,51 @@ pub spec fn involves(happening: Happening, id: PlantId) -> Bool {
 pub spec fn gave_rise_to(happening: Happening, id: PlantId) -> Bool {
   happening is :spread(_, young) | :crossed(_, _, young) and young == id
 }
+
+// Care that names a wild plant may go to another that looks the same.
+pub spec fn may_reach(named: PlantId, id: PlantId) -> Bool {
+  named == id or (named.origin == :wild and id.origin == :wild and named.seed == id.seed)
+}
+
+pub spec fn may_water(action: Action, id: PlantId) -> Bool {
+  match action.deed {
+    :water(named) => may_reach(named, id)
+    :plant(_, _) => sows(action, id)
+    :pick(_) => false
+  }
+}
+
+// It plants this very plant, or waters it by name once it's there.
+pub spec fn surely_waters(action: Action, id: PlantId) -> Bool {
+  is_there = match id.origin {
+    :sown(_, turn) => action.day > id.day or (action.day == id.day and action.turn > turn)
+    :wild => action.day >= id.day
+  }
+
+  sows(action, id) or (action.deed == :water(id) and is_there)
+}
+
+pub spec fn sows(action: Action, id: PlantId) -> Bool {
+  action.deed == :plant(id.bed, id.seed)
+    and action.day == id.day
+    and id.origin == :sown(action.gardener, action.turn)
+}
+
+// On the night after `day`, the plant had the helper's water and not the other person's.
+pub spec fn is_night_owed(actions: [Action], helper: Gardener, id: PlantId, day: Int) -> Bool {
+  (any action in actions {
+    action.gardener == helper and may_water(action, id) and action.day <= day < action.day + 3
+  })
+    and not any action in actions {
+      action.gardener != helper and surely_waters(action, id) and action.day <= day < action.day + 3
+    }
+}
+
+// How many such nights there were, from the plant's start to the morning of `day`.
+pub spec fn nights_owed(actions: [Action], helper: Gardener, id: PlantId, day: Int) -> Int {
+  decreases day
+  claim result >= 0
+
+  if day <= id.day { return 0 }
+  nights_owed(actions, helper, id, day - 1) + Int(is_night_owed(actions, helper, id, day - 1))
+}

@@ -1,0 +1,113 @@
+// What a night may do, as the proofs about the diary need it. This file is here only to be proved.
+
+part of night
+
+pub spec fn is_birth(event: Event, gardener: Gardener, id: PlantId) -> Bool {
+  event.day == id.day
+    and gave_rise_to(event.happening, id)
+    and event.credits.any(credit => credit.gardener == gardener)
+}
+
+// All of an event's credits are for plants that had a part in it, and were there the day before.
+pub spec fn stems_from(event: Event, evening: Plot) -> Bool {
+  every credit in event.credits {
+    involves(event.happening, cared_for(credit.care))
+      and evening.plants.any(
+        plant => plant.accounts_for(credit) and is_owed_by_morning(plant, credit)
+      )
+  }
+}
+
+pub spec fn is_owed_by_morning(plant: Occupant, credit: Credit) -> Bool {
+  :watered(_, nights) = credit.care else return true
+  1 <= nights <= plant.id.seed.species.nights_to_flower
+    and nights <= plant.growth.nights_alone_by_morning(credit.gardener)
+}
+
+// What a night may do to the plants and the events.
+pub spec fn is_night(
+  evening: Plot,
+  earlier: [Event],
+  morning: Plot,
+  events: [Event],
+  day: Day,
+) -> Bool {
+  morning.plants.size >= evening.plants.size
+    and events.size >= earlier.size
+    and (every at, plant in morning.plants {
+      if at < evening.plants.size {
+        plant.id == evening.plants[at].id
+          and plant.started_by == evening.plants[at].started_by
+          and plant.growth.is_night_after(evening.plants[at].growth)
+      } else {
+        is_newborn(plant, day) and every gardener in plant.started_by {
+          events.any(event => is_birth(event, gardener, plant.id))
+        }
+      }
+    })
+    and every at, event in events {
+      if at < earlier.size {
+        event == earlier[at]
+      } else {
+        event.day == day and stems_from(event, evening)
+      }
+    }
+}
+
+// Nothing came up, or else one plant did, and its event credits everyone who started it.
+spec fn is_offspring(before: Plot, after: Plot, birth: Event?, day: Day) -> Bool {
+  event = birth else return identical(after, before)
+  if after.plants.size != before.plants.size + 1 { return false }
+  young = after.plants[before.plants.size]
+  event.day == day
+    and is_newborn(young, day)
+    and (every gardener in young.started_by { is_birth(event, gardener, young.id) })
+    and every at, plant in before.plants { after.plants[at] == plant }
+}
+
+spec fn is_newborn(plant: Occupant, day: Day) -> Bool {
+  plant.id.origin == :wild and plant.id.day == day and plant.growth == Growth.new()
+}
+
+spec fn is_for_flower(credit: Credit, plant: Occupant) -> Bool {
+  plant.accounts_for(credit)
+    and if credit.care is :watered(_, nights) {
+      1 <= nights <= plant.id.seed.species.nights_to_flower
+        and nights <= plant.growth.nights_alone(credit.gardener)
+    } else {
+      true
+    }
+}
+
+proof fn add_event(
+  evening: Plot,
+  earlier: [Event],
+  plot: Plot,
+  events: [Event],
+  event: Event,
+  day: Day,
+) {
+  require is_night(evening, earlier, plot, events, day),
+    event.day == day,
+    stems_from(event, evening)
+
+  claim is_night(evening, earlier, plot, events + [event], day)
+}
+
+proof fn add_offspring(
+  evening: Plot,
+  earlier: [Event],
+  before: Plot,
+  after: Plot,
+  events: [Event],
+  event: Event,
+  day: Day,
+) {
+  require is_night(evening, earlier, before, events, day),
+    is_offspring(before, after, event, day),
+    stems_from(event, evening)
+
+  claim is_night(evening, earlier, after, events + [event], day)
+
+  add_event(evening, earlier, before, events, event, day)
+}
