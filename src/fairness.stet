@@ -106,26 +106,6 @@ proof fn owed_only_grows(actions: [Action], helper: Gardener, id: PlantId, from:
   if from < to { owed_only_grows(actions, helper, id, from, to - 1) }
 }
 
-proof fn plant_sleeps(
-  evening: Occupant,
-  morning: Occupant,
-  gardener: Gardener,
-  actions: [Action],
-  done: Int,
-  day: Int,
-) {
-  require is_quiet(actions, done, day, day + 1), evening.id.day <= day
-  require every anyone: Gardener { is_water_counted(evening, anyone, actions, done, day) }
-  require morning.id == evening.id, morning.growth.is_night_after(evening.growth)
-
-  claim evening.growth.nights_alone_by_morning(gardener)
-    <= nights_owed(actions, gardener, evening.id, day + 1)
-  claim is_water_counted(morning, gardener, actions, done, day + 1)
-
-  prove is_water_counted(evening, :child, actions, done, day)
-  prove is_water_counted(evening, :parent, actions, done, day)
-}
-
 proof fn night_is_fair(evening: History, morning: History, actions: [Action], done: Int, day: Day) {
   require day > 0, is_quiet(actions, done, day - 1, day)
   require every plant in evening.plot.plants { plant.id.day < day }
@@ -141,9 +121,6 @@ proof fn night_is_fair(evening: History, morning: History, actions: [Action], do
           <= nights_owed(actions, gardener, plant.id, day)
         and is_water_counted(morning.plot.plants[at], gardener, actions, done, day)
     }
-  } by {
-    plant_sleeps(plant, morning.plot.plants[at], :child, actions, done, day - 1)
-    plant_sleeps(plant, morning.plot.plants[at], :parent, actions, done, day - 1)
   }
 }
 

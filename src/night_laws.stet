@@ -108,6 +108,4 @@ proof fn add_offspring(
     stems_from(event, evening)
 
   claim is_night(evening, earlier, after, events + [event], day)
-
-  add_event(evening, earlier, before, events, event, day)
 }

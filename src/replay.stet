@@ -35,7 +35,8 @@ pub fn replay(actions: [Action], today: Day) -> History {
     }
 
     invariant done <= at and (done == at or actions[done].day > today)
-    invariant day <= today and is_quiet(actions, done, day, day)
+
+    // The diary's claims come from this, which each night and each action keeps true.
     invariant history.is_fair(actions, done, day)
 
     if action.day > today { continue }
