@@ -21,6 +21,11 @@ test "colors mix as paints do" {
   expect Color.all.all(color => crossed(color, color) == color)
 }
 
+test "a seed is named by its color and species" {
+  expect "{orange_tulip}" == "orange tulip"
+  expect "{Seed { species: :sunflower, color: :sky }}" == "sky-blue sunflower"
+}
+
 test "flowers that were raised apart have crossed, once the news comes" {
   var home = Garden.new(), away = Garden.new()
   _ = raise(edit home, :child, 0, bed_at(2, 1), red_tulip)

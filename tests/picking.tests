@@ -1,4 +1,4 @@
-import ../garden { Flower, Garden }
+import ../garden { Flower, Garden, Refusal }
 import ../src/action { PlantId }
 import ./helpers { bed_at, exchange, garden_of, look_at, red_tulip, sow, tend }
 
@@ -27,6 +27,12 @@ test "only an open flower can be picked, and only once" {
   _ = garden.pick(:child, 5, tulip)
   expect garden.pick(:child, 5, tulip) fails :not_open
   expect garden.basket(:child).size == 1
+}
+
+test "a refusal says why" {
+  expect "{Refusal.no_such_plant}" == "that plant isn't in the garden"
+  expect "{Refusal.not_open}" == "that plant has no open flower"
+  expect "{Refusal.no_turns_left}" == "that day's last turn has been used"
 }
 
 test "when both pick the same flower, both keep it" {

@@ -91,6 +91,14 @@ test "of two runners that came up equally near, care goes to the one that's near
   expect garden.plants(14)[1..].map(plant => plant.is_damp) == expected
 }
 
+test "a picked vine flowers again with its next runner" {
+  var garden = Garden.new()
+  vine = sow(edit garden, :child, 0, bed_at(0, 0), blue_vine)
+  tend(edit garden, :child, vine, 1, 11)
+  _ = garden.pick(:child, 11, vine)
+  expect look_at(garden, 11, vine).stage == :leafy and look_at(garden, 12, vine).stage == :open
+}
+
 test "a vine in a pot flowers, but doesn't spread" {
   var garden = Garden.new()
   for bed in all_beds { _ = sow(edit garden, :parent, 0, bed, red_tulip) }
