@@ -53,9 +53,31 @@ Calls that look at plants replay the whole history. With 30 actions a day, that 
 - **Late news** can move a planting, and change or undo runners, seedlings and diary entries. It never takes from a basket. If both picked the same flower, both keep it.
 
 ## What's proved
-- Two gardens that have received the same actions are exactly alike, and receiving an action again changes nothing.
-- A basket has exactly the flowers of that gardener's known picks, and no call forgets one.
-- Every planting is in the garden from its day on, and no two plants share a bed or a pot.
-- When `plant`, `water` or `pick` succeeds, it records the action that was asked for, as a new one. When it's refused, nothing changes. A planting is never refused for want of room.
+**Actions and baskets**
+- Two gardens that have received the same actions are exactly alike, and receiving an action again changes nothing. `actions()` lists each once, by day and turn.
+- A basket has exactly the flowers of that gardener's known picks, each once, and no call forgets one.
+- When `plant`, `water` or `pick` succeeds, it adds the action that was asked for and no other, with a turn after all that were known of its day. When it's refused, nothing changes.
+- They're refused only if the day's last turn has been used, or if `plants(today)` doesn't show the plant to water or the open flower to pick. In those cases they always are. So a planting is never refused for want of room.
 
-The rest is only tested: which bed a plant moves to, growth, vines, crosses, when watering and picking are refused, the diary, and the Rust caller. The tests include seasons of random play with late, shuffled and repeated mail. That each pair of pigments has a color is checked at run time.
+**Plants**
+- Every planting is in the garden from its day on, exactly once, and every plant that isn't wild was really planted by then.
+- No two plants share a name, a bed or a pot, and nothing is in a pot while a bed is free.
+- A planting moves no plant but the one in its bed, and never one that the other person sowed. Which free bed a plant goes to is only tested.
+- Any two seeds can be crossed without a panic. Which color comes of it is only tested.
+
+**The diary**
+- Each entry thanks the other person, and only for plants that it names and that began on an earlier day.
+- If it says that they planted something, they did.
+- If it says that they helped a wild plant come up, the entry for that plant's start is in the same diary, with its own thanks.
+- If it says that they kept a plant watered for some nights, then by that day the plant had had at least that many nights with their water and without the reader's. The count is never more than one flower takes.
+
+That last proof gives an upper limit, and src/thanks.stet defines it. It counts from the plant's start, so it's looser for a second flower. For a wild plant, it counts the helper's water for any wild plant that looks the same, and the reader's only if it names that plant.
+
+## What's only tested
+- That the diary's counts are exact, that it leaves nothing out, and that the openings, runners, crosses and picks in it happened. An empty diary would meet the proofs.
+- When plants open, spread and cross, and which look-alike gets the care for a wild plant that was rewritten.
+- The diary's wording, and the Rust caller.
+
+tests/model.tests is a slow, plain version of the rules. The plants and both diaries have to equal its own on every day of 50 random games. Half have late, shuffled and repeated mail, and half have crowded beds, wrong clocks and care for plants that never were. If you change a rule of growth, change it there too.
+
+That a bed from the app is inside the garden is checked at run time, on each call.

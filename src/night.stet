@@ -12,7 +12,6 @@ part night_laws
 // Passes the night that ends on the morning of `day`, and adds what happened to `events`.
 pub fn pass_night(edit plot: Plot, edit events: List<Event>, day: Day) {
   claim plot.follows(old plot)
-
   claim is_night(old plot, old events, plot, events, day)
 
   ripe = plot.grow()

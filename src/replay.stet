@@ -50,6 +50,7 @@ pub fn replay(actions: [Action], today: Day) -> History {
   history
 }
 
+// Here and below, only the proofs in fairness.stet use `actions` and `done`.
 fn History.apply(edit self, action: Action, actions: ProofOnly<[Action]>, done: ProofOnly<Int>) {
   proved require actions.strictly_sorted(comes_before) and actions.get(done) == action
   proved require if action.deed is :plant(bed, seed) { not @plot.holds(action.sown(bed, seed)) }

@@ -60,7 +60,8 @@ pub spec fn sows(action: Action, id: PlantId) -> Bool {
     and id.origin == :sown(action.gardener, action.turn)
 }
 
-// On the night after `day`, the plant had the helper's water and not the other person's.
+// On the night after `day`, the helper's water may have covered the plant, and nothing shows that
+// the other person's did. A watering lasts for 3 nights.
 pub spec fn is_night_owed(actions: [Action], helper: Gardener, id: PlantId, day: Int) -> Bool {
   (any action in actions {
     action.gardener == helper and may_water(action, id) and action.day <= day < action.day + 3
