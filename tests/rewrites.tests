@@ -1,0 +1,66 @@
+// Care for a wild plant stays with that plant, whatever late news does to its start.
+
+import ../garden { Garden }
+import ../src/action { Day, Gardener, PlantId }
+import ./helpers { bed_at, blue_vine, exchange, look_at, raise, red_tulip, sow, tend, wild_plants }
+
+// Each has a vine in a corner, with a runner from day 6, and has had no mail. The child has planted
+// on both sides of the parent's vine, so it will turn out never to have spread.
+data FarCorners { home: Garden, away: Garden, childs_runner: PlantId, parents_runner: PlantId }
+
+fn far_corners() -> FarCorners {
+  var home = Garden.new(), away = Garden.new()
+  _ = raise(edit home, :child, 0, bed_at(0, 0), blue_vine)
+  _ = raise(edit away, :parent, 0, bed_at(5, 3), blue_vine)
+  for bed in [bed_at(5, 2), bed_at(4, 3)] { _ = sow(edit home, :child, 1, bed, red_tulip) }
+
+  // These keep the child's runner from spreading.
+  for bed in [bed_at(2, 0), bed_at(1, 1)] { _ = sow(edit home, :child, 1, bed, red_tulip) }
+
+  childs_runner = wild_plants(home, 6)[0]
+  parents_runner = wild_plants(away, 6)[0]
+  FarCorners { home, away, childs_runner, parents_runner }
+}
+
+test "water for a runner that never came up earns no thanks for another vine's" {
+  var FarCorners { home, away, childs_runner, parents_runner } = far_corners()
+  tend(edit away, :parent, parents_runner, 6, 9)
+  exchange(edit home, edit away)
+  expect home.diary(:child, 12).all(entry => entry.happening != :opened(childs_runner))
+  expect look_at(home, 12, childs_runner).stage == :seed
+}
+
+test "a pick from a runner that never came up doesn't cut the flower of another vine's" {
+  var FarCorners { home, away, childs_runner, parents_runner } = far_corners()
+  tend(edit home, :child, childs_runner, 6, 9)
+  tend(edit away, :parent, parents_runner, 6, 9)
+  _ = away.pick(:parent, 12, parents_runner)
+  exchange(edit home, edit away)
+  expect look_at(home, 12, childs_runner).stage == :open
+  expect home.diary(:parent, 12).all(entry => entry.happening is not :picked(_, _))
+  expect home.basket(:parent).map(flower => flower.plant) == [parents_runner]
+}
+
+fn water_everything(edit garden: Garden, gardener: Gardener, day: Day) {
+  for plant in garden.plants(day) { _ = garden.water(gardener, day, plant.id) }
+}
+
+test "a runner keeps its water when late news puts an older one in its bed" {
+  var home = Garden.new(), away = Garden.new()
+  _ = sow(edit home, :child, 0, bed_at(2, 1), blue_vine)
+  for day in 1..18 { water_everything(edit home, :child, u32(day)) }
+  _ = sow(edit away, :parent, 1, bed_at(2, 0), red_tulip)
+  exchange(edit home, edit away)
+  expect wild_plants(home, 12).map(id => look_at(home, 18, id).stage) == [:open, :open, :open]
+}
+
+test "a picked flower isn't back on its runner when a younger one comes up nearer its old bed" {
+  var home = Garden.new(), away = Garden.new()
+  _ = raise(edit home, :child, 0, bed_at(2, 1), blue_vine)
+  runner = wild_plants(home, 6)[0]
+  tend(edit home, :child, runner, 6, 9)
+  _ = home.pick(:child, 12, runner)
+  _ = sow(edit away, :parent, 1, runner.bed, red_tulip)
+  exchange(edit home, edit away)
+  expect look_at(home, 12, wild_plants(home, 6)[0]).stage == :leafy
+}
