@@ -10,7 +10,9 @@ import ./src/growth { Stage }
 import ./src/log { ActionLog }
 import ./src/replay { replay }
 import ./src/seed { Seed }
-import ./src/thanks { cared_for, gave_rise_to, involves, is_sower, nights_owed, was_sown }
+import ./src/thanks {
+  cared_for, gave_rise_to, has_true_lineage, involves, is_sower, nights_owed, was_picked, was_sown,
+}
 
 part laws
 
@@ -160,7 +162,9 @@ export fn Garden.plants(self, today: Day) -> List<Plant> {
 
   // Every plant that isn't wild was really planted by then.
   claim every plant in result {
-    if plant.id.origin != :wild { plant.id.day <= today and was_sown(@log.actions, plant.id) }
+    if plant.id.origin is not :wild(_) {
+      plant.id.day <= today and was_sown(@log.actions, plant.id)
+    }
   }
 
   // No plant is there twice, and so a name never stands for two.
@@ -225,6 +229,14 @@ export fn Garden.diary(self, reader: Gardener, today: Day) -> List<Entry> {
       }
     }
   }
+
+  // If it says that you picked a flower, you picked from that very plant on that day.
+  claim every entry in result {
+    if entry.happening is :picked(_, id) { was_picked(@log.actions, reader, id, entry.day) }
+  }
+
+  // Plants are told apart by lineage, so a newborn's has to be that of the plant that it came from.
+  claim every entry in result { has_true_lineage(entry.happening) }
 
   replay(@log.actions, today).events.filter_map(event => event.entry_for(reader))
 }

@@ -1,7 +1,7 @@
 // What the gardeners do and send each other, and the one order in which both devices replay it.
 
 import ./bed { Bed }
-import ./seed { Seed }
+import ./seed { Color, Seed }
 
 pub type Gardener = child | parent
 
@@ -15,10 +15,31 @@ pub type Day = u32
 // Orders the actions of one day.
 pub type Turn = u32
 
-pub type Origin = sown(gardener: Gardener, turn: Turn) | wild
+pub type Origin = sown(gardener: Gardener, turn: Turn) | wild(Lineage)
 
 // Names a plant by how it began. `bed` is where it was meant to grow, which may not be where it is.
+// Late news can change a wild plant's `day` and `bed`, so it's recognized by its lineage alone.
 pub data PlantId { day: Day, origin: Origin, bed: Bed, seed: Seed }
+
+// The planting that a plant descends from, and each step from mother to offspring since.
+pub data Lineage { planting: Planting, births: List<Birth> }
+
+pub data Planting { day: Day, turn: Turn, gardener: Gardener, bed: Bed, seed: Seed }
+
+// Which of its mother's runners or seedlings of this color a plant is, counted from 0.
+pub data Birth { color: Color, number: Int }
+
+pub fn PlantId.lineage(self) -> Lineage {
+  match @origin {
+    :sown(gardener, turn) => Lineage {
+      planting: Planting { day: @day, turn, gardener, bed: @bed, seed: @seed },
+      births: [],
+    }
+    :wild(lineage) => lineage
+  }
+}
+
+pub fn Lineage.then(self, birth: Birth) -> Lineage { Lineage { ..self, births: @births + [birth] } }
 
 // Watering and picking name a plant and not a bed, so that they follow it if late news moves it.
 pub type Deed = plant(bed: Bed, seed: Seed) | water(PlantId) | pick(PlantId)
@@ -27,29 +48,40 @@ pub type Deed = plant(bed: Bed, seed: Seed) | water(PlantId) | pick(PlantId)
 pub data Action { day: Day, turn: Turn, gardener: Gardener, deed: Deed }
 
 // True if `a` is replayed before `b`.
-pub fn comes_before(a: Action, b: Action) -> Bool { a.key() < b.key() }
+pub fn comes_before(a: Action, b: Action) -> Bool {
+  // A whole key is slow to build, and is seldom needed.
+  if (a.day, a.turn) != (b.day, b.turn) { return (a.day, a.turn) < (b.day, b.turn) }
+  a.key() < b.key()
+}
 
-type PlantKey = (Int, Int, Int, Int, Int, Int, Int)
+type SpotKey = (Int, Int, Int, Int)
+type LineageKey = (Int, Int, Int, SpotKey, List<(Int, Int)>)
+type PlantKey = (Int, Bool, SpotKey, LineageKey)
 
 // A key has every field, since a device that's restored from a backup may use a turn again, and a
 // tie would then be settled by which action arrived first.
 fn Action.key(self) -> (Int, Int, Int, Int, PlantKey) {
   (rank, plant) = match @deed {
-    :plant(bed, seed) => (0, @sown(bed, seed))
-    :water(id) => (1, id)
-    :pick(id) => (2, id)
+    :plant(bed, seed) => (0, @sown(bed, seed).key())
+    :water(id) => (1, id.key())
+    :pick(id) => (2, id.key())
   }
 
-  (@day, @turn, Int(@gardener), rank, plant.key())
+  (@day, @turn, Int(@gardener), rank, plant)
 }
 
 fn PlantId.key(self) -> PlantKey {
-  (sower, turn) = match @origin {
-    :sown(gardener, sown_turn) => (Int(gardener), Int(sown_turn))
-    :wild => (-1, 0)
-  }
+  (@day, @origin is :sown(_, _), spot_key(@bed, @seed), @lineage().key())
+}
 
-  (@day, sower, turn, @bed.row, @bed.column, Int(@seed.species), Int(@seed.color))
+fn Lineage.key(self) -> LineageKey {
+  Planting { day, turn, gardener, bed, seed } = @planting
+  births = @births.map(birth => (Int(birth.color), birth.number))
+  (day, turn, Int(gardener), spot_key(bed, seed), births)
+}
+
+fn spot_key(bed: Bed, seed: Seed) -> SpotKey {
+  (bed.row, bed.column, Int(seed.species), Int(seed.color))
 }
 
 // The name of the plant that this action sows.

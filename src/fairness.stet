@@ -8,6 +8,18 @@ spec fn History.is_fair(self, actions: [Action], done: Int, today: Day) -> Bool 
     and @credits_starts_fairly(today)
     and @counts_water(actions, done, today)
     and @credits_water_fairly(actions)
+    and @names_plants_truly(actions)
+}
+
+// Each pick is of the plant that its picker chose, and each newborn is named after its mother.
+pub spec fn History.names_plants_truly(self, actions: [Action]) -> Bool {
+  every event in @events {
+    if event.happening is :picked(picker, id) {
+      was_picked(actions, picker, id, event.day)
+    } else {
+      has_true_lineage(event.happening)
+    }
+  }
 }
 
 // On the day that a wild plant came up, an event gave this gardener credit for that.
@@ -35,7 +47,7 @@ spec fn History.has_fair_starts(self, today: Day) -> Bool {
     plant.id.day <= today
       and (plant.id.day < today or plant.growth.stage == :seed)
       and every gardener in plant.started_by {
-        if plant.id.origin == :wild {
+        if plant.id.origin is :wild(_) {
           helped_up(@events, gardener, plant.id)
         } else {
           is_sower(gardener, plant.id)

@@ -5,7 +5,7 @@ import ./bed { Bed }
 import ./diary { Credit, Event }
 import ./growth { Growth }
 import ./plot { Occupant, Plot }
-import ./thanks { cared_for, gave_rise_to, involves }
+import ./thanks { cared_for, gave_rise_to, has_true_lineage, involves }
 
 part night_laws
 
@@ -64,7 +64,7 @@ fn spread(edit plot: Plot, day: Day, vine: Occupant, credits: [Credit]) -> Event
   :bed(bed) = vine.place else return none
   if not plot.free_beds().any(free => free.touches(bed)) { return none }
 
-  runner = plot.add_wild(day, bed, vine.id.seed, credits)
+  runner = plot.add_wild(day, vine.id, bed, vine.id.seed, credits)
   Event { day, happening: :spread(vine.id, runner), credits }
 }
 
@@ -91,7 +91,7 @@ fn cross(edit plot: Plot, day: Day, mother: Occupant) -> Event? {
   if plot.free_beds().is_empty() and plot.plants.any(plant => plant.id.seed == seed) { return none }
 
   credits = mother.flower_credits() + partner.flower_credits()
-  seedling = plot.add_wild(day, bed, seed, credits)
+  seedling = plot.add_wild(day, mother.id, bed, seed, credits)
   Event { day, happening: :crossed(mother.id, partner.id, seedling), credits }
 }
 

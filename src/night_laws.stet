@@ -24,6 +24,10 @@ pub spec fn is_owed_by_morning(plant: Occupant, credit: Credit) -> Bool {
     and nights <= plant.growth.nights_alone_by_morning(credit.gardener)
 }
 
+pub spec fn is_overnight(event: Event, day: Day) -> Bool {
+  event.day == day and event.happening is not :picked(_, _) and has_true_lineage(event.happening)
+}
+
 // What a night may do to the plants and the events.
 pub spec fn is_night(
   evening: Plot,
@@ -49,7 +53,7 @@ pub spec fn is_night(
       if at < earlier.size {
         event == earlier[at]
       } else {
-        event.day == day and stems_from(event, evening)
+        is_overnight(event, day) and stems_from(event, evening)
       }
     }
 }
@@ -59,14 +63,14 @@ spec fn is_offspring(before: Plot, after: Plot, birth: Event?, day: Day) -> Bool
   event = birth else return identical(after, before)
   if after.plants.size != before.plants.size + 1 { return false }
   young = after.plants[before.plants.size]
-  event.day == day
+  is_overnight(event, day)
     and is_newborn(young, day)
     and (every gardener in young.started_by { is_birth(event, gardener, young.id) })
     and every at, plant in before.plants { after.plants[at] == plant }
 }
 
 spec fn is_newborn(plant: Occupant, day: Day) -> Bool {
-  plant.id.origin == :wild and plant.id.day == day and plant.growth == Growth.new()
+  plant.id.origin is :wild(_) and plant.id.day == day and plant.growth == Growth.new()
 }
 
 spec fn is_for_flower(credit: Credit, plant: Occupant) -> Bool {
@@ -88,7 +92,7 @@ proof fn add_event(
   day: Day,
 ) {
   require is_night(evening, earlier, plot, events, day),
-    event.day == day,
+    is_overnight(event, day),
     stems_from(event, evening)
 
   claim is_night(evening, earlier, plot, events + [event], day)

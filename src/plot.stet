@@ -1,11 +1,11 @@
 // The garden's plants on one day of a replay, and the rules for where they stand.
 
-import ./action { Day, Gardener, PlantId }
+import ./action { Birth, Day, Gardener, Origin, PlantId }
 import ./bed { Bed, Place, all_beds }
 import ./diary { Care, Credit }
 import ./growth { Growth, Ripening, Waterer, damp_nights }
-import ./seed { Seed }
-import ./thanks { may_reach }
+import ./seed { Color, Seed }
+import ./thanks { descends_from, is_same_plant, is_sower }
 
 pub data Occupant {
   id: PlantId,
@@ -23,7 +23,7 @@ pub fn Occupant.credits(self, nights: [Waterer]) -> List<Credit> {
     }
   }
 
-  start: Care = if @id.origin == :wild { :brought_about(@id) } else { :planted(@id) }
+  start: Care = if @id.origin is :wild(_) { :brought_about(@id) } else { :planted(@id) }
   var credits = @started_by.map(gardener => Credit { gardener, care: start })
   for gardener in Gardener.all {
     alone = nights.count(waterer => waterer == :only(gardener))
@@ -38,8 +38,8 @@ pub fn Occupant.credits(self, nights: [Waterer]) -> List<Credit> {
 // The credit is for this plant, and if it's for its start, it goes to someone who started it.
 pub spec fn Occupant.accounts_for(self, credit: Credit) -> Bool {
   match credit.care {
-    :planted(id) => id == @id and id.origin != :wild and @started_by.has(credit.gardener)
-    :brought_about(id) => id == @id and id.origin == :wild and @started_by.has(credit.gardener)
+    :planted(id) => id == @id and id.origin is not :wild(_) and @started_by.has(credit.gardener)
+    :brought_about(id) => id == @id and id.origin is :wild(_) and @started_by.has(credit.gardener)
     :watered(id, _) => id == @id
   }
 }
@@ -52,7 +52,7 @@ pub type Plot { pub readonly plants: List<Occupant>, pots_used: Int }
     every i in 0..j { @plants[i].place != @plants[j].place }
   }
   claim every j in 0..@plants.size {
-    every i in 0..j { @plants[i].id != @plants[j].id }
+    every i in 0..j { not is_same_plant(@plants[i].id, @plants[j].id) }
   }
   claim if @plants.any(plant => plant.place is :pot(_)) { @is_full() }
   // A bed is never cleared, which is why a wild plant in a free bed has a new name.
@@ -78,14 +78,14 @@ pub spec fn Plot.follows(self, before: Plot) -> Bool {
     if at < before.plants.size {
       plant.id == before.plants[at].id
     } else {
-      plant.id.origin == :wild
+      plant.id.origin is :wild(_)
     }
   }
 }
 
 // Adds a gardener's planting, and waters it in. If its bed is taken, one of the two plants moves.
 pub fn Plot.sow(edit self, gardener: Gardener, id: PlantId) {
-  proved require not @holds(id)
+  proved require is_sower(gardener, id) and not @holds(id)
 
   claim @plants.size == (old @plants).size + 1 and @plants[@plants.size - 1].id == id
 
@@ -113,12 +113,14 @@ pub fn Plot.sow(edit self, gardener: Gardener, id: PlantId) {
 }
 
 pub fn Plot.water(edit self, gardener: Gardener, id: PlantId) {
-  // It goes to the plant of that name if there is one, and never to one that doesn't look like it.
+  // It goes to the plant that was meant if that's there, and never to another.
   claim every at, plant in old @plants {
-    if plant.id == id { @plants[at].growth.water_left(gardener) == damp_nights }
+    if is_same_plant(id, plant.id) {
+      @plants[at].growth.water_left(gardener) == damp_nights
+    } else {
+      @plants[at] == plant
+    }
   }
-
-  claim every at, plant in old @plants { may_reach(id, plant.id) or @plants[at] == plant }
 
   // The watering may have arrived ahead of the planting. It counts once that comes.
   if @find(id) is some(at) { @plants[at].growth.water(gardener) }
@@ -127,6 +129,15 @@ pub fn Plot.water(edit self, gardener: Gardener, id: PlantId) {
 // Returns the plant whose flower was cut. Late news may leave none to cut, but the picker keeps
 // theirs, since baskets aren't replayed.
 pub fn Plot.pick(edit self, id: PlantId) -> Occupant? {
+  // The plant that was meant is left without a flower, and no other is touched.
+  claim every at, plant in old @plants {
+    if is_same_plant(id, plant.id) {
+      @plants[at].growth.stage != :open
+    } else {
+      @plants[at] == plant
+    }
+  }
+
   at = try @find(id)
   if @plants[at].growth.cut_flower() { @plants[at] } else { none }
 }
@@ -156,11 +167,18 @@ pub fn Plot.grow(edit self) -> List<(Occupant, Ripening)> {
 }
 
 // Adds a plant that came up by itself, in dry soil, as near to a bed as there's room.
-pub fn Plot.add_wild(edit self, day: Day, near: Bed, seed: Seed, credits: [Credit]) -> PlantId {
+pub fn Plot.add_wild(
+  edit self,
+  day: Day,
+  mother: PlantId,
+  near: Bed,
+  seed: Seed,
+  credits: [Credit],
+) -> PlantId {
   // One in a pot is named after a bed that's taken, so only its kind can tell it from the others.
   proved require not @is_full() or @plants.all(plant => plant.id.seed != seed)
 
-  claim result.day == day and result.origin == :wild
+  claim result.day == day and descends_from(result, mother)
   claim @plants.size == (old @plants).size + 1
   claim every at, plant in old @plants { @plants[at] == plant }
 
@@ -172,21 +190,39 @@ pub fn Plot.add_wild(edit self, day: Day, near: Bed, seed: Seed, credits: [Credi
 
   place = @spare_place(near)
   if place is :pot(_) { @pots_used += 1 }
-  id = PlantId { day, origin: :wild, bed: if place is :bed(bed) { bed } else { near }, seed }
+  origin = @next_origin(mother, seed.color)
+  id = PlantId { day, origin, bed: if place is :bed(bed) { bed } else { near }, seed }
   started_by = Gardener.all.filter(gardener => credits.any(credit => credit.gardener == gardener))
   @plants.push(Occupant { id, place, growth: Growth.new(), started_by })
   id
 }
 
+// Each color is counted apart, so late news that adds or undoes a seedling renames no other
+// color's.
+fn Plot.next_origin(self, mother: PlantId, color: Color) -> Origin {
+  var number = 0
+  loop {
+    decreases @plants.count(
+      plant => plant.id.origin is :wild(taken)
+        and taken.births.last() is some(birth)
+        and birth.number >= number
+    )
+
+    origin: Origin = :wild(mother.lineage().then(Birth { color, number }))
+    if @plants.all(plant => plant.id.origin != origin) { return origin }
+    number += 1
+  }
+}
+
 // Late news can change when and where a wild plant came up, and so its name. Care that was meant
 // for it then goes to the closest wild plant that looks the same.
 fn Plot.find(self, id: PlantId) -> Int? {
-  meant = if id.origin == :wild { try @closest_wild(id) } else { id }
+  meant = if id.origin is :wild(_) { try @closest_wild(id) } else { id }
   @plants.find_where(plant => plant.id == meant)
 }
 
 fn Plot.closest_wild(self, id: PlantId) -> PlantId? {
-  alike = @plants.filter(plant => plant.id.origin == :wild and plant.id.seed == id.seed)
+  alike = @plants.filter(plant => plant.id.origin is :wild(_) and plant.id.seed == id.seed)
   alike.min_by(plant => (plant.id.bed.distance(id.bed), (Int(plant.id.day) - id.day).abs()))?.id
 }
 
@@ -195,7 +231,7 @@ fn Plot.closest_wild(self, id: PlantId) -> PlantId? {
 fn gives_way(occupant: PlantId, gardener: Gardener) -> Bool {
   match occupant.origin {
     :sown(sower, _) => sower == gardener
-    :wild => true
+    :wild(_) => true
   }
 }
 

@@ -5,7 +5,10 @@ import ./diary { Event, Happening }
 import ./growth { damp_nights }
 import ./night { is_birth, is_night, pass_night }
 import ./plot { Occupant, Plot }
-import ./thanks { cared_for, involves, is_sower, may_water, nights_owed, surely_waters, was_sown }
+import ./thanks {
+  cared_for, has_true_lineage, involves, is_sower, may_water, nights_owed, surely_waters,
+  was_picked, was_sown,
+}
 
 part fairness
 
@@ -16,7 +19,7 @@ pub fn replay(actions: [Action], today: Day) -> History {
   proved require actions.strictly_sorted(comes_before)
 
   claim every plant in result.plot.plants {
-    plant.id.origin == :wild or (plant.id.day <= today and was_sown(actions, plant.id))
+    plant.id.origin is :wild(_) or (plant.id.day <= today and was_sown(actions, plant.id))
   }
 
   claim every action in actions {
@@ -26,12 +29,13 @@ pub fn replay(actions: [Action], today: Day) -> History {
   }
 
   claim result.credits_starts_fairly(today) and result.credits_water_fairly(actions)
+  claim result.names_plants_truly(actions)
 
   var history = History { plot: Plot.new(), events: [] }, day: Day = 0
   spec var done = 0
   for at, action in actions {
     invariant every plant in history.plot.plants {
-      plant.id.origin == :wild or (plant.id.day <= today and was_sown(actions[..at], plant.id))
+      plant.id.origin is :wild(_) or (plant.id.day <= today and was_sown(actions[..at], plant.id))
     }
 
     invariant done <= at and (done == at or actions[done].day > today)

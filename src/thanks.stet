@@ -1,7 +1,7 @@
 // What it takes for a diary's thanks to be earned, in terms of the actions alone. Only claims use
 // this, and it calls none of the code that it judges.
 
-import ./action { Action, Gardener, PlantId }
+import ./action { Action, Gardener, Lineage, PlantId, Planting }
 import ./diary { Care, Happening }
 
 pub spec fn was_sown(actions: [Action], id: PlantId) -> Bool {
@@ -31,27 +31,56 @@ pub spec fn gave_rise_to(happening: Happening, id: PlantId) -> Bool {
   happening is :spread(_, young) | :crossed(_, _, young) and young == id
 }
 
-// Care that names a wild plant may go to another that looks the same.
-pub spec fn may_reach(named: PlantId, id: PlantId) -> Bool {
-  named == id or (named.origin == :wild and id.origin == :wild and named.seed == id.seed)
+// The two names differ at most in when and where a wild plant came up.
+pub spec fn is_same_plant(a: PlantId, b: PlantId) -> Bool {
+  a == b or (a.origin is :wild(_) and a.origin == b.origin)
+}
+
+// Its lineage is its mother's, and one birth more.
+pub spec fn descends_from(young: PlantId, mother: PlantId) -> Bool {
+  :wild(Lineage { planting, births }) = young.origin else return false
+  match mother.origin {
+    :sown(gardener, turn) => births.size == 1
+      and planting
+        == Planting { day: mother.day, turn, gardener, bed: mother.bed, seed: mother.seed }
+    :wild(hers) => planting == hers.planting
+      and births.size == hers.births.size + 1
+      and hers.births.is_prefix_of(births)
+  }
+}
+
+pub spec fn has_true_lineage(happening: Happening) -> Bool {
+  match happening {
+    :spread(mother, young) | :crossed(mother, _, young) => descends_from(young, mother)
+    :opened(_) | :picked(_, _) => true
+  }
+}
+
+pub spec fn was_picked(actions: [Action], picker: Gardener, id: PlantId, day: Int) -> Bool {
+  any action in actions {
+    action.day == day
+      and action.gardener == picker
+      and action.deed is :pick(named)
+      and is_same_plant(named, id)
+  }
 }
 
 pub spec fn may_water(action: Action, id: PlantId) -> Bool {
   match action.deed {
-    :water(named) => may_reach(named, id)
+    :water(named) => is_same_plant(named, id)
     :plant(_, _) => sows(action, id)
     :pick(_) => false
   }
 }
 
-// It plants this very plant, or waters it by name once it's there.
+// It plants this very plant, or waters it once it's there.
 pub spec fn surely_waters(action: Action, id: PlantId) -> Bool {
   is_there = match id.origin {
     :sown(_, turn) => action.day > id.day or (action.day == id.day and action.turn > turn)
-    :wild => action.day >= id.day
+    :wild(_) => action.day >= id.day
   }
 
-  sows(action, id) or (action.deed == :water(id) and is_there)
+  sows(action, id) or (may_water(action, id) and is_there)
 }
 
 pub spec fn sows(action: Action, id: PlantId) -> Bool {

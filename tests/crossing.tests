@@ -3,7 +3,8 @@ import ../src/action { PlantId }
 import ../src/bed { all_beds }
 import ../src/seed { Color, Seed }
 import ./helpers {
-  bed_at, blue_vine, exchange, look_at, raise, red_tulip, sow, tend, wild_plants, yellow_daisy,
+  bed_at, blue_vine, born_of, exchange, look_at, raise, red_tulip, sow, tend, wild_plants,
+  yellow_daisy,
 }
 
 const orange_tulip = Seed { species: :tulip, color: :orange }
@@ -28,13 +29,14 @@ test "a seed is named by its color and species" {
 
 test "flowers that were raised apart have crossed, once the news comes" {
   var home = Garden.new(), away = Garden.new()
-  _ = raise(edit home, :child, 0, bed_at(2, 1), red_tulip)
+  tulip = raise(edit home, :child, 0, bed_at(2, 1), red_tulip)
   _ = raise(edit away, :parent, 0, bed_at(3, 1), yellow_daisy)
   expect wild_plants(home, 30).is_empty()
 
   exchange(edit home, edit away)
+  origin = born_of(tulip, :orange, 0)
   expect wild_plants(home, 30)
-    == [PlantId { day: 5, origin: :wild, bed: bed_at(2, 0), seed: orange_tulip }]
+    == [PlantId { day: 5, origin, bed: bed_at(2, 0), seed: orange_tulip }]
 }
 
 test "two flowers that open together each set a seed" {

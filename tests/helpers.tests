@@ -1,7 +1,7 @@
 import ../garden { Garden, Plant }
-import ../src/action { Action, Day, Gardener, PlantId }
+import ../src/action { Action, Birth, Day, Gardener, Origin, PlantId }
 import ../src/bed { Bed, Column, Row }
-import ../src/seed { Seed }
+import ../src/seed { Color, Seed }
 
 pub const red_tulip = Seed { species: :tulip, color: :red }
 pub const blue_vine = Seed { species: :vine, color: :blue }
@@ -36,7 +36,11 @@ pub fn tend(edit garden: Garden, gardener: Gardener, id: PlantId, first: Day, la
 }
 
 pub fn wild_plants(garden: Garden, day: Day) -> List<PlantId> {
-  garden.plants(day).map(plant => plant.id).filter(id => id.origin == :wild)
+  garden.plants(day).map(plant => plant.id).filter(id => id.origin is :wild(_))
+}
+
+pub fn born_of(mother: PlantId, color: Color, number: Int) -> Origin {
+  :wild(mother.lineage().then(Birth { color, number }))
 }
 
 // Sows a seed on a day, and keeps it damp until it's open.

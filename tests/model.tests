@@ -3,7 +3,7 @@
 // library keeps counters.
 
 import ../garden { Garden, Plant }
-import ../src/action { Action, Day, Gardener, PlantId }
+import ../src/action { Action, Birth, Day, Gardener, Lineage, Origin, PlantId, Planting }
 import ../src/bed { Bed, Place }
 import ../src/diary { Care, Entry, Happening }
 import ../src/growth { Stage }
@@ -13,6 +13,7 @@ import ../src/seed { Color, Seed, Species }
 data Specimen {
   id: PlantId,
   place: Place,
+  mother: PlantId? = none,
   helpers: List<Gardener> = [],  // If it's wild, those who helped it come up.
   waterings: List<(Gardener, Day)> = [],
   nights_grown: List<Day> = [],
@@ -81,17 +82,21 @@ fn Model.room_near(self, near: Bed) -> Place {
 }
 
 fn Model.meant_by(self, id: PlantId) -> Int? {
-  if @plants.find_where(plant => plant.id == id) is some(at) { return at }
-  if id.origin != :wild { return none }
+  @plants.find_where(plant => match (id.origin, plant.id.origin) {
+    (:wild(named), :wild(lineage)) => named == lineage
+    else => id == plant.id
+  })
+}
 
-  var ranked = List<(Int, Int, Int)>()
-  for at, plant in @plants {
-    if plant.id.origin == :wild and plant.id.seed == id.seed {
-      ranked.push((steps(plant.id.bed, id.bed), (Int(plant.id.day) - id.day).abs(), at))
-    }
+fn Model.born_of(self, mother: PlantId, color: Color) -> Origin {
+  number = @plants.count(plant => plant.mother == mother and plant.id.seed.color == color)
+  birth = Birth { color, number }
+  PlantId { day, origin, bed, seed } = mother
+  match origin {
+    :sown(gardener, turn) =>
+      :wild(Lineage { planting: Planting { day, turn, gardener, bed, seed }, births: [birth] })
+    :wild(Lineage { planting, births }) => :wild(Lineage { planting, births: births + [birth] })
   }
-
-  ranked.sorted().first().map(best => best.2)
 }
 
 fn Model.thank(edit self, day: Day, happening: Happening, helper: Gardener, care: [Care]) {
@@ -159,8 +164,8 @@ fn Model.send_runner(edit self, day: Day, vine: Specimen, bed: Bed, nights: [Day
   free = @nearest_free(bed) else return
   if steps(free, bed) > 1 { return }
 
-  id = PlantId { day, origin: :wild, bed: free, seed: vine.id.seed }
-  @come_up(id, :bed(free), :spread(vine.id, id), helper => vine.care_by(helper, nights))
+  id = PlantId { day, origin: @born_of(vine.id, vine.id.seed.color), bed: free, seed: vine.id.seed }
+  @come_up(id, vine.id, :bed(free), :spread(vine.id, id), helper => vine.care_by(helper, nights))
 }
 
 fn Model.set_seed(edit self, day: Day, mother: Specimen, bed: Bed) {
@@ -177,8 +182,9 @@ fn Model.set_seed(edit self, day: Day, mother: Specimen, bed: Bed) {
   seed = Seed { ..mother.id.seed, color: blend(mother.id.seed.color, partner.id.seed.color) }
   if @nearest_free(bed) is none and @plants.map(plant => plant.id.seed).has(seed) { return }
 
-  id = PlantId { day, origin: :wild, bed: @nearest_free(bed) else bed, seed }
-  @come_up(id, @room_near(bed), :crossed(mother.id, partner.id, id), helper => {
+  origin = @born_of(mother.id, seed.color)
+  id = PlantId { day, origin, bed: @nearest_free(bed) else bed, seed }
+  @come_up(id, mother.id, @room_near(bed), :crossed(mother.id, partner.id, id), helper => {
     mother.care_by(helper, mother.flower_nights) + partner.care_by(helper, partner.flower_nights)
   })
 }
@@ -186,12 +192,13 @@ fn Model.set_seed(edit self, day: Day, mother: Specimen, bed: Bed) {
 fn Model.come_up(
   edit self,
   id: PlantId,
+  mother: PlantId,
   place: Place,
   happening: Happening,
   care_by: fn(Gardener) -> List<Care>,
 ) {
   helpers = Gardener.all.filter(helper => not care_by(helper).is_empty())
-  @plants.push(Specimen { id, place, helpers })
+  @plants.push(Specimen { id, place, mother, helpers })
   for helper in helpers { @thank(id.day, happening, helper, care_by(helper)) }
 }
 

@@ -7,7 +7,7 @@ import ../src/action { Action, Day, Deed, Gardener, PlantId }
 import ../src/bed { all_beds }
 import ../src/diary { Care, Entry }
 import ../src/seed { Color, Seed, Species }
-import ./helpers { exchange, garden_of }
+import ./helpers { born_of, exchange, garden_of }
 import ./model { expect_plain_rules }
 
 const last_day: Day = 50
@@ -67,7 +67,7 @@ test "both gardens end up alike, with every planting and every picked flower" {
   [home, away] = season.gardens
   plants = home.plants(last_day)
   expect plants == away.plants(last_day)
-  expect plants.count(plant => plant.id.origin != :wild)
+  expect plants.count(plant => plant.id.origin is not :wild(_))
     == season.done.count(action => action.deed is :plant(_, _))
   expect Set.of(plants.map(plant => plant.id)).size == plants.size
   expect plants.count(plant => plant.place is :bed(_)) == min(plants.size, 24)
@@ -93,7 +93,8 @@ fn unruly_garden(seed: u32) -> Garden {
     for plant in garden.plants(today) {
       elsewhere = PlantId { ..plant.id, bed: any_of(edit rng, all_beds) }
       later = PlantId { ..plant.id, day: plant.id.day + u32(rng.below(9)) }
-      id = any_of(edit rng, [plant.id, plant.id, elsewhere, later])
+      unborn = PlantId { ..plant.id, origin: born_of(plant.id, plant.id.seed.color, rng.below(3)) }
+      id = any_of(edit rng, [plant.id, plant.id, plant.id, elsewhere, later, unborn])
       deed: Deed = if rng.below(5) == 0 { :pick(id) } else { :water(id) }
       news.push(any_action(edit rng, today, deed))
     }
@@ -119,12 +120,11 @@ test "so are those of a crowded garden, with wrong clocks and care for plants th
   expect_plain_rules(garden, garden.actions().last()?.day else 0)
 }
 
-// Planting counts as watering, and water for a wild plant may go to one that looks the same.
+// Planting counts as watering, and a wild plant may have been seen with another day or bed.
 fn could_have_watered(action: Action, plant: PlantId) -> Bool {
   match action.deed {
     :plant(bed, seed) => action.sown(bed, seed) == plant
-    :water(id) =>
-      id == plant or (id.origin == :wild and plant.origin == :wild and id.seed == plant.seed)
+    :water(id) => id == plant or (id.origin is :wild(_) and id.origin == plant.origin)
     :pick(_) => false
   }
 }
@@ -136,7 +136,7 @@ fn nights_owed(done: [Action], helper: Gardener, plant: PlantId, day: Day) -> In
     nights = [action.day, action.day + 1, action.day + 2].filter(night => plant.day <= night < day)
     if action.gardener == helper {
       theirs.extend(nights)
-    } else if action.day >= plant.day and (plant.origin != :wild or action.deed == :water(plant)) {
+    } else if action.day >= plant.day {
       ours.extend(nights)
     }
   }

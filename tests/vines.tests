@@ -2,7 +2,7 @@ import ../garden { Garden }
 import ../src/action { Action, PlantId }
 import ../src/bed { all_beds }
 import ./helpers {
-  bed_at, blue_vine, exchange, garden_of, look_at, red_tulip, sow, tend, wild_plants,
+  bed_at, blue_vine, born_of, exchange, garden_of, look_at, red_tulip, sow, tend, wild_plants,
 }
 
 test "a damp vine sends a runner to a free bed beside it every six nights" {
@@ -12,8 +12,8 @@ test "a damp vine sends a runner to a free bed beside it every six nights" {
 
   // The corner has two neighbors, and nobody waters the runners.
   expect wild_plants(garden, 40) == [
-    PlantId { day: 6, origin: :wild, bed: bed_at(1, 0), seed: blue_vine },
-    PlantId { day: 12, origin: :wild, bed: bed_at(0, 1), seed: blue_vine },
+    PlantId { day: 6, origin: born_of(vine, :blue, 0), bed: bed_at(1, 0), seed: blue_vine },
+    PlantId { day: 12, origin: born_of(vine, :blue, 1), bed: bed_at(0, 1), seed: blue_vine },
   ]
 }
 
@@ -61,32 +61,28 @@ test "a picked flower is kept when late news means that its plant never grew" {
   }
 }
 
-test "of two runners that look the same, care goes to the one that came up nearer" {
+test "of runners that look the same, care goes to the one that it was for" {
   var (home, vine, runner) = garden_with_runner()
   var away = garden_of(home.actions()[..1])
   far_vine = sow(edit away, :parent, 7, bed_at(5, 3), blue_vine)
   _ = away.water(:parent, 3, vine)
   _ = away.water(:parent, 10, far_vine)
   exchange(edit home, edit away)
+  far_runner = PlantId { ..runner, origin: born_of(far_vine, :blue, 0), bed: bed_at(5, 2) }
   expect look_at(home, 19, PlantId { ..runner, day: 6 }).stage == :open
-  expect look_at(home, 19, PlantId { ..runner, bed: bed_at(5, 2) }).stage == :seed
+  expect look_at(home, 19, far_runner).stage == :seed
 }
 
-test "of two runners that came up equally near, care goes to the one that's nearer in time" {
+test "a vine's runners are told apart by their order, whatever bed and day they were seen with" {
   var garden = Garden.new()
   vine = sow(edit garden, :child, 0, bed_at(0, 0), blue_vine)
   tend(edit garden, :child, vine, 1, 9)
 
   // The runners came up in (1, 0) on day 6, and in (0, 1) on day 12.
-  (bed, day, expected) = each(
-    (bed_at(1, 1), 8, [true, false]),
-    (bed_at(1, 1), 10, [false, true]),
-    (bed_at(1, 1), 13, [false, true]),
-    (bed_at(1, 1), 9, [true, false]),   // On a tie, it goes to the older one.
-    (bed_at(2, 0), 12, [true, false]),  // The bed counts before the day.
-  )
+  (bed, day) = (each(bed_at(1, 0), bed_at(0, 1), bed_at(1, 1), bed_at(2, 0)), each(6..14))
+  (number, expected) = each((0, [true, false]), (1, [false, true]), (2, [false, false]))
 
-  rewritten = PlantId { day: u32(day), origin: :wild, bed, seed: blue_vine }
+  rewritten = PlantId { day: u32(day), origin: born_of(vine, :blue, number), bed, seed: blue_vine }
   garden.receive([Action { day: 14, turn: 0, gardener: :parent, deed: :water(rewritten) }])
   expect garden.plants(14)[1..].map(plant => plant.is_damp) == expected
 }

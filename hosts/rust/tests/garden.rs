@@ -90,7 +90,7 @@ fn three_busy_years_arrive_backward() -> Outcome {
     let mut garden = Garden::new()?;
     garden.receive(&actions)?;
     let plants = garden.plants(u32::MAX)?;
-    let sown = plants.iter().filter(|plant| plant.id.origin != Origin::Wild).count();
+    let sown = plants.iter().filter(|plant| matches!(plant.id.origin, Origin::Sown { .. })).count();
     assert_eq!(sown, 2 * DAYS as usize);
     assert_eq!(garden.basket(Child)?.len(), DAYS as usize);
     Ok(())
