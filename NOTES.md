@@ -3,7 +3,6 @@
 ## Open questions
 - The spec gives no size for the garden and no rules of growth. Are the ones that README.md gives the game that you want? Changing them later regrows every saved garden, apart from its baskets, and two phones disagree until both are updated.
 - The spec moves "conflicting plantings". That's taken to mean a planting on the other person's. On your own plant or a wild one, the older plant moves instead, since no action clears a bed. Is that right?
-- Care for a wild plant that late news rewrote goes to one that looks the same, however far off it is. The diary then thanks the waterer for that plant, which they may never have seen. Does that count as something that they "really did" (rule 6)? It's taken to.
 
 ## Rules that must always hold
 1. When we have received the same actions, our gardens are exactly alike, whatever order they came in.
@@ -12,6 +11,7 @@
 4. Everything that either of us plants is kept, even if we both chose the same spot.
 5. No two plants are ever in the same bed or pot.
 6. My diary thanks the other person only for what they really did.
+7. My watering or picking never goes to another plant than the one that I chose.
 
 ## Other rules
 - Within a day, an action comes after those that its gardener had already seen. On a tie, the child's comes first.
@@ -23,7 +23,7 @@
 - A picked vine flowers again when its next runner is due, which may be the next morning.
 - A kind is a species and a color together.
 - A flower crosses once each time it opens, with its oldest open neighbor of another color, or else the oldest of its own color.
-- Watering and picking follow a plant that late news moves. If a wild plant's start was rewritten, they go to the wild plant of the same species and color that came up nearest, by bed and then by day, and to the older on a tie. One that came up in a pot counts as coming up in its mother's bed. If there's none, they do nothing to the garden.
+- Watering and picking follow a plant that late news moves, or brings up on another day. A wild plant is known by its lineage, as in "the second orange seedling of that tulip". If it hasn't come up by then, they do nothing to the garden.
 - The diary lists openings, runners, crosses and the reader's own picks. One is listed if the other person planted a plant that's involved, helped it come up wild, or was its only source of water on a night that it grew toward that.
 - A pick that late news left without a flower is in the basket, but not in the diary.
 - A message with a bed outside the garden is rejected whole.

@@ -50,7 +50,7 @@ Calls that look at plants replay the whole history. With 30 actions a day, that 
 - **Flowers.** A daisy opens after 4 damp nights, a tulip 5, a vine 6 and a sunflower 8. It stays open until it's picked, and can then grow another.
 - **Vines** send a runner to a free bed beside them every 6 damp nights.
 - **Crosses.** A flower that opens beside another open one seeds the nearest free bed. The seedling has its species, and a color from both: red and yellow make orange. With no bed free, it gets a pot if it's a kind that the garden doesn't have. Vines and potted plants don't cross.
-- **Late news** can move a planting, and change or undo runners, seedlings and diary entries. It never takes from a basket. If both picked the same flower, both keep it.
+- **Late news** can move a planting, and change or undo runners, seedlings and diary entries. Care stays with the plant that it was for. A wild plant's `id` may get another day or bed, so use `id.origin` to follow it. Late news never takes from a basket. If both picked the same flower, both keep it.
 
 ## What's proved
 **Actions and baskets**
@@ -63,19 +63,22 @@ Calls that look at plants replay the whole history. With 30 actions a day, that 
 - Every planting is in the garden from its day on, exactly once, and every plant that isn't wild was really planted by then.
 - No two plants share a name, a bed or a pot, and nothing is in a pot while a bed is free.
 - A planting moves no plant but the one in its bed, and never one that the other person sowed. Which free bed a plant goes to is only tested.
+- In the replay, a watering or a pick reaches the plant that it names if that's there, and no other. A wild plant is matched by its lineage, which no other plant has.
 - Any two seeds can be crossed without a panic. Which color comes of it is only tested.
 
 **The diary**
 - Each entry thanks the other person, and only for plants that it names and that began on an earlier day.
 - If it says that they planted something, they did.
+- If it says that you picked a flower, you picked from that plant on that day.
+- A runner or a seedling in it has its mother's lineage, with one birth more.
 - If it says that they helped a wild plant come up, the entry for that plant's start is in the same diary, with its own thanks.
 - If it says that they kept a plant watered for some nights, then by that day the plant had had at least that many nights with their water and without the reader's. The count is never more than one flower takes.
 
-That last proof gives an upper limit, and src/thanks.stet defines it. It counts from the plant's start, so it's looser for a second flower. For a wild plant, it counts the helper's water for any wild plant that looks the same, and the reader's only if it names that plant.
+That last proof gives an upper limit, and src/thanks.stet defines it. It counts from the plant's start, so it's looser for a second flower.
 
 ## What's only tested
-- That the diary's counts are exact, that it leaves nothing out, and that the openings, runners, crosses and picks in it happened. An empty diary would meet the proofs.
-- When plants open, spread and cross, and which look-alike gets the care for a wild plant that was rewritten.
+- That the diary's counts are exact, that it leaves nothing out, and that the openings, runners and crosses in it happened. An empty diary would meet the proofs.
+- When plants open, spread and cross, and how a mother's offspring are numbered.
 - The diary's wording, and the Rust caller.
 
 tests/model.tests is a slow, plain version of the rules. The plants and both diaries have to equal its own on every day of 50 random games. Half have late, shuffled and repeated mail, and half have crowded beds, wrong clocks and care for plants that never were. If you change a rule of growth, change it there too.

@@ -55,7 +55,7 @@ pub type Plot { pub readonly plants: List<Occupant>, pots_used: Int }
     every i in 0..j { not is_same_plant(@plants[i].id, @plants[j].id) }
   }
   claim if @plants.any(plant => plant.place is :pot(_)) { @is_full() }
-  // A bed is never cleared, which is why a wild plant in a free bed has a new name.
+  // No plant stands elsewhere while the bed that it was meant for is free.
   claim every plant in @plants { @is_taken(plant.id.bed) }
   claim every plant in @plants { plant.growth.suits(plant.id.seed.species) }
   claim every plant in @plants {
@@ -175,7 +175,7 @@ pub fn Plot.add_wild(
   seed: Seed,
   credits: [Credit],
 ) -> PlantId {
-  // One in a pot is named after a bed that's taken, so only its kind can tell it from the others.
+  // Only a new kind gets a pot, so wild plants can't multiply without end.
   proved require not @is_full() or @plants.all(plant => plant.id.seed != seed)
 
   claim result.day == day and descends_from(result, mother)
@@ -202,6 +202,7 @@ pub fn Plot.add_wild(
 fn Plot.next_origin(self, mother: PlantId, color: Color) -> Origin {
   var number = 0
   loop {
+    // Each pass leaves behind the plant that has this number.
     decreases @plants.count(
       plant => plant.id.origin is :wild(taken)
         and taken.births.last() is some(birth)
@@ -214,16 +215,12 @@ fn Plot.next_origin(self, mother: PlantId, color: Color) -> Origin {
   }
 }
 
-// Late news can change when and where a wild plant came up, and so its name. Care that was meant
-// for it then goes to the closest wild plant that looks the same.
+// Late news can change when and where a wild plant came up, so those aren't compared.
 fn Plot.find(self, id: PlantId) -> Int? {
-  meant = if id.origin is :wild(_) { try @closest_wild(id) } else { id }
-  @plants.find_where(plant => plant.id == meant)
-}
-
-fn Plot.closest_wild(self, id: PlantId) -> PlantId? {
-  alike = @plants.filter(plant => plant.id.origin is :wild(_) and plant.id.seed == id.seed)
-  alike.min_by(plant => (plant.id.bed.distance(id.bed), (Int(plant.id.day) - id.day).abs()))?.id
+  match id.origin {
+    :sown(_, _) => @plants.find_where(plant => plant.id == id)
+    :wild(_) => @plants.find_where(plant => plant.id.origin == id.origin)
+  }
 }
 
 // Nobody pushes out what the other person sowed. Other plants make room, or a garden whose beds had

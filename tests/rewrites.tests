@@ -5,6 +5,7 @@ import ../garden { Garden }
 import ../src/action { Day, Gardener, PlantId }
 import ../src/bed { all_beds }
 import ../src/diary { Entry }
+import ../src/seed { Seed }
 import ./helpers {
   bed_at, blue_vine, exchange, look_at, raise, red_tulip, sow, tend, wild_plants, yellow_daisy,
 }
@@ -113,4 +114,20 @@ test "someone who had no mail has watered and picked only what grew from their o
       if care is :watered(id, _) { expect family_of(id, entries) == entry.helper }
     }
   }
+}
+
+test "a seedling keeps its water when late news adds an older one of another color" {
+  var home = Garden.new(), away = Garden.new()
+  tulip = raise(edit home, :child, 0, bed_at(2, 1), red_tulip)
+  _ = raise(edit home, :child, 8, bed_at(1, 1), Seed { species: :daisy, color: :blue })
+  _ = home.pick(:child, 10, tulip)
+  tend(edit home, :child, tulip, 10, 12)
+  tend(edit home, :child, wild_plants(home, 15)[0], 15, 15)
+
+  // This one is open only for the tulip's first flower.
+  daisy = raise(edit away, :parent, 0, bed_at(3, 1), yellow_daisy)
+  _ = away.pick(:parent, 9, daisy)
+  exchange(edit home, edit away)
+  expect wild_plants(home, 15).map(id => (id.seed.color, look_at(home, 15, id).is_damp))
+    == [(:orange, false), (:purple, true)]
 }
