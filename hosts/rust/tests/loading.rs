@@ -1,0 +1,52 @@
+//! A long history loads about as fast in any order as it does oldest first.
+
+use std::time::{Duration, Instant};
+use stet_garden::{Action, Bed, Color, Deed, Garden, Gardener, Origin, PlantId, Seed, Species};
+
+type Outcome<T = ()> = Result<T, Box<dyn std::error::Error>>;
+
+/// Three years, in which each gardener waters 60 plants a day.
+fn history() -> Vec<Action> {
+    let mut actions = Vec::new();
+    for day in 1..=3 * 365 {
+        for turn in 0..60 {
+            for gardener in [Gardener::Child, Gardener::Parent] {
+                let deed = Deed::Water(PlantId {
+                    day: 0,
+                    origin: Origin::Sown { gardener, turn },
+                    bed: Bed { column: 0, row: 0 },
+                    seed: Seed { species: Species::Tulip, color: Color::Red },
+                });
+                actions.push(Action { day, turn, gardener, deed });
+            }
+        }
+    }
+    actions
+}
+
+fn time_to_load(letters: &[&[Action]]) -> Outcome<Duration> {
+    let mut garden = Garden::new()?;
+    let start = Instant::now();
+    for letter in letters {
+        garden.receive(letter)?;
+    }
+    let time = start.elapsed();
+    assert!(garden.actions()? == history());
+    Ok(time)
+}
+
+/// The limit leaves room for a busy machine, but not for moving the whole log for each action.
+fn expect_quick_load(letters: &[&[Action]]) -> Outcome {
+    let in_order = time_to_load(&[&history()])?;
+    let time = time_to_load(letters)?;
+    let limit = 10 * in_order + Duration::from_secs(1);
+    assert!(time < limit, "it took {time:?}, and only {in_order:?} oldest first");
+    Ok(())
+}
+
+#[test]
+fn newest_first() -> Outcome {
+    let mut actions = history();
+    actions.reverse();
+    expect_quick_load(&[&actions])
+}
