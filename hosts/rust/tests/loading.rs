@@ -1,5 +1,6 @@
 //! A long history loads about as fast in any order as it does oldest first.
 
+use std::hash::{DefaultHasher, Hash, Hasher};
 use std::time::{Duration, Instant};
 use stet_garden::{Action, Bed, Color, Deed, Garden, Gardener, Origin, PlantId, Seed, Species};
 
@@ -49,4 +50,29 @@ fn newest_first() -> Outcome {
     let mut actions = history();
     actions.reverse();
     expect_quick_load(&[&actions])
+}
+
+#[test]
+fn shuffled_and_with_repeats() -> Outcome {
+    let mut actions = history();
+    actions.sort_by_cached_key(|action| {
+        let mut hasher = DefaultHasher::new();
+        (action.day, action.turn).hash(&mut hasher);
+        hasher.finish()
+    });
+    actions.extend_from_within(..);
+    expect_quick_load(&[&actions])
+}
+
+#[test]
+fn one_gardener_after_the_other() -> Outcome {
+    let (childs, parents): (Vec<_>, Vec<_>) =
+        history().into_iter().partition(|action| action.gardener == Gardener::Child);
+    expect_quick_load(&[&childs, &parents])
+}
+
+#[test]
+fn one_action_at_a_time_and_then_all_again() -> Outcome {
+    let actions = history();
+    expect_quick_load(&actions.chunks(1).chain(actions.chunks(1)).collect::<Vec<_>>())
 }
