@@ -58,7 +58,7 @@ export fn Garden.receive(edit self, news: [Action]) {
   // Duplicates change nothing.
   claim if news.all(action => (old self).knows(action)) { identical(self, old self) }
 
-  for action in news { @log.add(action) }
+  @log.add(news)
 }
 
 // Every action that's known, oldest first. It's all that the app has to save.
@@ -248,7 +248,7 @@ fn Garden.look_up(self, today: Day, id: PlantId) -> Plant fails Refusal {
 fn Garden.record(edit self, gardener: Gardener, day: Day, deed: Deed) -> Action fails Refusal {
   turn = @log.next_turn(day) else fail :no_turns_left
   action = Action { day, turn, gardener, deed }
-  @log.add(action)
+  @log.add([action])
   action
 }
 

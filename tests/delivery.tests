@@ -25,3 +25,18 @@ test "two different actions with the same turn are both kept, in one order" {
   expect garden_of([tulip, daisy]).actions() == [daisy, tulip]
   expect garden_of([daisy, tulip]).actions() == [daisy, tulip]
 }
+
+type FewDays = u32 where it < 12
+
+fn plantings_on(days: [FewDays]) -> List<Action> {
+  days.map(day => Action { day, turn: 0, gardener: :child, deed: :plant(bed_at(0, 0), red_tulip) })
+}
+
+test "letters that overlap are merged in order" (letters: List<List<FewDays>>) {
+  var garden = garden_of([]), days = Set<FewDays>()
+  for letter in letters {
+    garden.receive(plantings_on(letter))
+    days.extend(letter)
+    expect garden.actions() == plantings_on(days.keys().sorted())
+  }
+}
