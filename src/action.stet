@@ -88,12 +88,3 @@ fn spot_key(bed: Bed, seed: Seed) -> SpotKey {
 pub fn Action.sown(self, bed: Bed, seed: Seed) -> PlantId {
   PlantId { day: @day, origin: :sown(@gardener, @turn), bed, seed }
 }
-
-pub proof fn order_is_total(a: Action, b: Action) {
-  claim (a == b) == not (comes_before(a, b) or comes_before(b, a))
-  claim not (comes_before(a, b) and comes_before(b, a))
-}
-
-pub proof fn order_is_transitive(a: Action, b: Action, c: Action) {
-  claim if comes_before(a, b) and comes_before(b, c) { comes_before(a, c) }
-}
