@@ -126,6 +126,37 @@ test "entries read as sentences" {
   ]
 }
 
+test "the parent's diary thanks the child, for each of two flowers that look the same" {
+  var garden = Garden.new()
+  _ = raise(edit garden, :child, 0, bed_at(0, 0), red_tulip)
+  second = sow(edit garden, :parent, 1, bed_at(1, 0), red_tulip)
+  _ = garden.water(:child, 4, second)
+
+  expect garden.diary(:parent, 6).map(entry => "{entry}") == [
+    "The red tulip opened. Your child planted it and kept it watered for 5 nights.",
+    "The red tulip opened. Your child kept it watered for 2 nights.",
+    "The red tulip crossed with the red tulip beside it, and a new red tulip came up. "
+      + "Your child kept the red tulip watered for 2 nights, "
+      + "and planted the red tulip and kept it watered for 5 nights.",
+  ]
+}
+
+test "the diary is the same wherever the app starts counting days" {
+  start: Day = each(0, 20_000, u32.max_value() - 6)
+  var garden = Garden.new()
+  vine = raise(edit garden, :parent, start, bed_at(0, 0), blue_vine)
+  _ = garden.pick(:child, start + 6, vine)
+
+  runner = wild_plants(garden, start + 6)[0]
+  care: List<Care> = [:planted(vine), :watered(vine, 6)]
+  opened = Entry { day: start + 6, happening: :opened(vine), helper: :parent, care }
+  expect garden.diary(:child, start + 6) == [
+    opened,
+    Entry { ..opened, happening: :spread(vine, runner) },
+    Entry { ..opened, happening: :picked(:child, vine) },
+  ]
+}
+
 type EarlyDay = Day where it <= 15
 
 fn opening_day(garden: Garden) -> Int? {

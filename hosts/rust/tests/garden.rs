@@ -68,6 +68,24 @@ fn a_flower_is_kept_though_the_other_had_picked_it_first() -> Outcome {
     Ok(())
 }
 
+#[test]
+fn a_runner_keeps_its_origin_and_its_water_when_late_news_moves_it() -> Outcome {
+    let (mut home, mut away) = (Garden::new()?, Garden::new()?);
+    home.plant(Child, 0, &CORNER, &Seed { species: Species::Vine, color: Color::Blue })?;
+    let vine = home.plants(3)?.remove(0).id;
+    home.water(Child, 3, &vine)?;
+    let runner = home.plants(6)?.remove(1).id;
+    home.water(Child, 6, &runner)?;
+
+    away.plant(Parent, 1, &runner.bed, &RED_TULIP)?;
+    away.receive(&home.actions()?)?;
+    let moved = away.plants(6)?.remove(2);
+    assert_eq!(moved.place, Place::Bed(Bed { column: 0, row: 1 }));
+    assert_eq!(moved.id.origin, runner.origin);
+    assert!(moved.is_damp);
+    Ok(())
+}
+
 /// Each gardener plants a tulip every day, waters it for eight days and then picks it.
 #[test]
 fn three_busy_years_arrive_backward() -> Outcome {
