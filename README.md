@@ -42,7 +42,7 @@ fn main() -> Result<(), Box<dyn std::error::Error>> {
 
 A day is a `u32`, counted from any start that both phones agree on. Both need the same version of the library. `receive` trusts its actions, so the app has to check who sent them. For serde's traits on `Action`, build with `--serde`.
 
-Calls that look at plants replay the whole history. With 30 actions a day, that took 5 ms after a year, and 40 ms after three. So keep the result between frames.
+Each call of `plants`, `diary`, `water` or `pick` replays the whole history. That took up to 4 ms with 12,000 actions over a year, and 40 ms with 80,000 over three. So keep the result between frames.
 
 ## How the garden grows
 - **Beds.** There are 6 by 4, and any number of pots. If you plant where the other person's planting stands, yours goes to the nearest free bed, or else to a pot. If it's your own plant or a wild one, that moves instead, so a full garden can still change.
@@ -63,7 +63,7 @@ Calls that look at plants replay the whole history. With 30 actions a day, that 
 - Every planting is in the garden from its day on, exactly once, and every plant that isn't wild was really planted by then.
 - No two plants share a name, a bed or a pot, and nothing is in a pot while a bed is free.
 - A planting moves no plant but the one in its bed, and never one that the other person sowed. Which free bed a plant goes to is only tested.
-- In the replay, a watering or a pick reaches the plant that it names if that's there, and no other. A wild plant is matched by its lineage, which no other plant has.
+- Watering a plant or cutting its flower touches no other plant. A wild plant is matched by its lineage, which no other has. That the replay cuts a flower for each pick is only tested.
 - Any two seeds can be crossed without a panic. Which color comes of it is only tested.
 
 **The diary**
@@ -79,6 +79,8 @@ That last proof gives an upper limit, and src/thanks.stet defines it. It counts 
 ## What's only tested
 - That the diary's counts are exact, that it leaves nothing out, and that the openings, runners and crosses in it happened. An empty diary would meet the proofs.
 - When plants open, spread and cross, and how a mother's offspring are numbered.
+- Which reason a refusal gives, and that a basket is oldest first.
+- That a long history loads quickly when it's passed in one call, whatever its order.
 - The diary's wording, and the Rust caller.
 
 tests/model.tests is a slow, plain version of the rules. The plants and both diaries have to equal its own on every day of 50 random games. Half have late, shuffled and repeated mail, and half have crowded beds, wrong clocks and care for plants that never were. If you change a rule of growth, change it there too.
