@@ -48,9 +48,10 @@ Each call of `plants`, `diary`, `water` or `pick` replays the whole history. Tha
 - **Beds.** There are 6 by 4, and any number of pots. If you plant where the other person's planting stands, yours goes to the nearest free bed, or else to a pot. If it's your own plant or a wild one, that moves instead, so a full garden can still change.
 - **Water.** Planting or watering keeps a plant damp for 3 nights. It grows on damp nights, and otherwise waits. Nothing dies.
 - **Flowers.** A daisy opens after 4 damp nights, a tulip 5, a vine 6 and a sunflower 8. It stays open until it's picked, and can then grow another.
-- **Vines** send a runner to a free bed beside them every 6 damp nights.
+- **Vines** send a runner to a free bed beside them every 6 damp nights. A picked vine flowers again with its next runner, which may be the next morning, or when that's due if it has no room for one.
 - **Crosses.** A flower that opens beside another open one seeds the nearest free bed. The seedling has its species, and a color from both: red and yellow make orange. With no bed free, it gets a pot if it's a kind that the garden doesn't have. Vines and potted plants don't cross.
 - **Late news** can move a planting, and change or undo runners, seedlings and diary entries. Care stays with the plant that it was for. A wild plant's `id` may get another day or bed, so use `id.origin` to follow it. Late news never takes from a basket. If both picked the same flower, both keep it.
+- **Earlier dates** are allowed, as after a flight west. So turning the clock back can pick a flower again, and each pick is kept.
 
 ## What's proved
 **Actions and baskets**

@@ -47,6 +47,12 @@ test "when both pick the same flower, both keep it" {
   }
 }
 
+test "turning the clock back can pick a flower again" {
+  var (garden, tulip) = garden_with_tulip()
+  for day in [7, 6, 5] { _ = garden.pick(:child, u32(day), tulip) }
+  expect garden.basket(:child).map(flower => flower.day) == [5, 6, 7]
+}
+
 test "the second pick of one flower doesn't set back the next" {
   var (home, tulip) = garden_with_tulip()
   var away = garden_of(home.actions())
