@@ -4,7 +4,7 @@
 must only panic explicitly
 
 import ./src/action { Action, Day, Deed, Gardener, PlantId, Turn, comes_before }
-import ./src/bed { Bed, Place }
+import ./src/bed { Bed, Destination, Place }
 import ./src/diary { Entry }
 import ./src/growth { Stage }
 import ./src/log { ActionLog }
@@ -16,14 +16,14 @@ import ./src/thanks {
 
 part laws
 
-// A plant as the app draws it.
-pub data Plant { id: PlantId, place: Place, stage: Stage, is_damp: Bool }
+// A plant as the app draws it. Its `owner` is its sower, or if it's wild, whoever placed it.
+pub data Plant { id: PlantId, place: Place, stage: Stage, is_damp: Bool, owner: Gardener? }
 
 // A flower in a basket. `day` and `turn` say when it was picked, and `plant.seed` how it looks.
 pub data Flower { day: Day, turn: Turn, plant: PlantId }
 
 // Why a gardener can't do something. Nothing is recorded then.
-pub type Refusal = no_such_plant | not_open | no_turns_left
+pub type Refusal = no_such_plant | not_open | no_turns_left | others_plant | others_bed
 
 Refusal is Shown {
   fn text(self) -> Text {
@@ -31,6 +31,8 @@ Refusal is Shown {
       :no_such_plant => "that plant isn't in the garden"
       :not_open => "that plant has no open flower"
       :no_turns_left => "that day's last turn has been used"
+      :others_plant => "that plant is the other person's"
+      :others_bed => "that bed holds a plant of the other person's"
     }
   }
 }
@@ -104,7 +106,7 @@ export fn Garden.water(edit self, gardener: Gardener, today: Day, id: PlantId) -
 
   claim if fails { identical(self, old self) }
 
-  _ = @look_up(today, id)
+  _ = look_up(@plants(today), id)
   @record(gardener, today, :water(id))
 }
 
@@ -122,8 +124,26 @@ export fn Garden.pick(edit self, gardener: Gardener, today: Day, id: PlantId) ->
 
   claim if fails { identical(self, old self) }
 
-  if @look_up(today, id).stage != :open { fail :not_open }
+  if look_up(@plants(today), id).stage != :open { fail :not_open }
   @record(gardener, today, :pick(id))
+}
+
+// Moves one of today's plants, and returns the action to send to the other device.
+export fn Garden.move_plant(
+  edit self,
+  gardener: Gardener,
+  today: Day,
+  id: PlantId,
+  to: Destination,
+) -> Action fails Refusal {
+  plants = @plants(today)
+  other = gardener.other()
+  if look_up(plants, id).owner == other { fail :others_plant }
+  if to is :bed(bed) and plants.any(plant => plant.place == :bed(bed) and plant.owner == other) {
+    fail :others_bed
+  }
+
+  @record(gardener, today, :move(id, to))
 }
 
 // All that a gardener has picked, oldest first. It doesn't depend on the date or on the replay.
@@ -187,6 +207,7 @@ export fn Garden.plants(self, today: Day) -> List<Plant> {
     place: plant.place,
     stage: plant.growth.stage,
     is_damp: plant.growth.is_damp(),
+    owner: plant.owner(),
   })
 }
 
@@ -241,8 +262,8 @@ export fn Garden.diary(self, reader: Gardener, today: Day) -> List<Entry> {
   replay(@log.actions, today).events.filter_map(event => event.entry_for(reader))
 }
 
-fn Garden.look_up(self, today: Day, id: PlantId) -> Plant fails Refusal {
-  @plants(today).first_where(plant => plant.id == id) else fail :no_such_plant
+fn look_up(plants: [Plant], id: PlantId) -> Plant fails Refusal {
+  plants.first_where(plant => plant.id == id) else fail :no_such_plant
 }
 
 fn Garden.record(edit self, gardener: Gardener, day: Day, deed: Deed) -> Action fails Refusal {

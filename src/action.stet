@@ -1,6 +1,6 @@
 // What the gardeners do and send each other, and the one order in which both devices replay it.
 
-import ./bed { Bed }
+import ./bed { Bed, Destination }
 import ./seed { Color, Seed }
 
 pub type Gardener = child | parent
@@ -41,8 +41,13 @@ pub fn PlantId.lineage(self) -> Lineage {
 
 pub fn Lineage.then(self, birth: Birth) -> Lineage { Lineage { ..self, births: @births + [birth] } }
 
-// Watering and picking name a plant and not a bed, so that they follow it if late news moves it.
-pub type Deed = plant(bed: Bed, seed: Seed) | water(PlantId) | pick(PlantId)
+// Care names a plant and not its bed, so that it follows the plant if late news shifts it.
+// A new case goes last, since an app may have saved these by their positions.
+pub type Deed =
+  | plant(bed: Bed, seed: Seed)
+  | water(PlantId)
+  | pick(PlantId)
+  | move(plant: PlantId, to: Destination)
 
 // One thing that a gardener did. Two actions are duplicates only if all of their fields are equal.
 pub data Action { day: Day, turn: Turn, gardener: Gardener, deed: Deed }
@@ -60,11 +65,12 @@ type PlantKey = (Int, Bool, SpotKey, LineageKey)
 
 // A key has every field, since a device that's restored from a backup may use a turn again, and a
 // tie would then be settled by which action arrived first.
-fn Action.key(self) -> (Int, Int, Int, Int, PlantKey) {
+fn Action.key(self) -> (Int, Int, Int, (Int, Int, Int), PlantKey) {
   (rank, plant) = match @deed {
-    :plant(bed, seed) => (0, @sown(bed, seed).key())
-    :water(id) => (1, id.key())
-    :pick(id) => (2, id.key())
+    :plant(bed, seed) => ((0, 0, 0), @sown(bed, seed).key())
+    :water(id) => ((1, 0, 0), id.key())
+    :pick(id) => ((2, 0, 0), id.key())
+    :move(id, :bed(bed)) => ((3, Int(bed.row), Int(bed.column)), id.key())
   }
 
   (@day, @turn, Int(@gardener), rank, plant)

@@ -25,3 +25,6 @@ pub fn Bed.touches(self, other: Bed) -> Bool { @distance(other) == 1 }
 
 // Where a plant stands. Pots are numbered from 0, and never run out.
 pub type Place = bed(Bed) | pot(Int)
+
+// Where a gardener asks for a plant to go.
+pub type Destination = | bed(Bed)

@@ -1,7 +1,7 @@
 // The garden's plants on one day of a replay, and the rules for where they stand.
 
 import ./action { Birth, Day, Gardener, Origin, PlantId }
-import ./bed { Bed, Place, all_beds }
+import ./bed { Bed, Destination, Place, all_beds }
 import ./diary { Care, Credit }
 import ./growth { Growth, Ripening, Waterer, damp_nights }
 import ./seed { Color, Seed }
@@ -11,7 +11,22 @@ pub data Occupant {
   id: PlantId,
   place: Place,
   growth: Growth,
-  started_by: List<Gardener>,  // Its sower, or those whose care helped it to come up wild.
+  started_by: List<Gardener>,   // Its sower, or those whose care helped it to come up wild.
+  placed_by: Gardener? = none,  // Whose move put it in the bed where it stands.
+}
+
+pub fn Occupant.owner(self) -> Gardener? {
+  if @id.origin is :sown(sower, _) { sower } else { @placed_by }
+}
+
+// Nobody shifts the other person's plant. Other plants make room, or a garden whose beds had filled
+// up could never change again.
+fn Occupant.gives_way_to(self, gardener: Gardener) -> Bool { @owner() != gardener.other() }
+
+// Any change of place but a gardener's move of this plant to a bed leaves it placed by nobody.
+fn Occupant.shift(edit self, place: Place) {
+  @place = place
+  @placed_by = none
 }
 
 // Who started this plant, and whose water it depended on during some nights of its growth.
@@ -55,8 +70,6 @@ pub type Plot { pub readonly plants: List<Occupant>, pots_used: Int }
     every i in 0..j { not is_same_plant(@plants[i].id, @plants[j].id) }
   }
   claim if @plants.any(plant => plant.place is :pot(_)) { @is_full() }
-  // No plant stands elsewhere while the bed that it was meant for is free.
-  claim every plant in @plants { @is_taken(plant.id.bed) }
   claim every plant in @plants { plant.growth.suits(plant.id.seed.species) }
   claim every plant in @plants {
     if plant.place is :pot(number) { number < @pots_used }
@@ -91,7 +104,11 @@ pub fn Plot.sow(edit self, gardener: Gardener, id: PlantId) {
 
   // Other plants can only be moved, and never one that the other person sowed.
   claim every at, plant in old @plants {
-    identical(@plants[at], Occupant { ..plant, place: @plants[at].place })
+    identical(@plants[at], Occupant {
+      ..plant,
+      place: @plants[at].place,
+      placed_by: @plants[at].placed_by,
+    })
   }
 
   claim every at, plant in old @plants {
@@ -104,7 +121,7 @@ pub fn Plot.sow(edit self, gardener: Gardener, id: PlantId) {
   if @find_in(id.bed) is some(at) {
     spare = @spare_place(id.bed)
     if spare is :pot(_) { @pots_used += 1 }
-    if gives_way(@plants[at].id, gardener) { @plants[at].place = spare } else { place = spare }
+    if @plants[at].gives_way_to(gardener) { @plants[at].shift(spare) } else { place = spare }
   }
 
   var growth = Growth.new()
@@ -140,6 +157,34 @@ pub fn Plot.pick(edit self, id: PlantId) -> Occupant? {
 
   at = try @find(id)
   if @plants[at].growth.cut_flower() { @plants[at] } else { none }
+}
+
+// Late news may have undone the plant or made it the other person's, and then nothing happens.
+pub fn Plot.move(edit self, gardener: Gardener, id: PlantId, to: Destination) {
+  at = @find(id) else return
+  if not @plants[at].gives_way_to(gardener) { return }
+
+  from = @plants[at].place
+  match to {
+    :bed(wanted) => {
+      bed = @bed_for_move(gardener, from, wanted) else return
+      if from == :bed(bed) { return }
+
+      if @find_in(bed) is some(other) { @plants[other].shift(from) }
+      @plants[at].place = :bed(bed)
+      @plants[at].placed_by = gardener
+    }
+  }
+}
+
+// The bed that was asked for, unless late news has put the other person's plant in it. Then it's
+// the nearest that's free, or that the moved plant would leave free.
+fn Plot.bed_for_move(self, gardener: Gardener, from: Place, wanted: Bed) -> Bed? {
+  at = @find_in(wanted) else return wanted
+  if @plants[at].gives_way_to(gardener) { return wanted }
+
+  choices = all_beds.filter(bed => from == :bed(bed) or @find_in(bed) is none)
+  choices.min_by(bed => bed.distance(wanted))
 }
 
 // Grows each plant for a night, and returns those that ripened.
@@ -220,15 +265,6 @@ fn Plot.find(self, id: PlantId) -> Int? {
   match id.origin {
     :sown(_, _) => @plants.find_where(plant => plant.id == id)
     :wild(_) => @plants.find_where(plant => plant.id.origin == id.origin)
-  }
-}
-
-// Nobody pushes out what the other person sowed. Other plants make room, or a garden whose beds had
-// filled up could never change again.
-fn gives_way(occupant: PlantId, gardener: Gardener) -> Bool {
-  match occupant.origin {
-    :sown(sower, _) => sower == gardener
-    :wild(_) => true
   }
 }
 

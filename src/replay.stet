@@ -70,6 +70,7 @@ fn History.apply(edit self, action: Action, actions: ProofOnly<[Action]>, done: 
   match action.deed {
     :plant(bed, seed) => @plot.sow(action.gardener, action.sown(bed, seed))
     :water(id) => @plot.water(action.gardener, id)
+    :move(id, to) => @plot.move(action.gardener, id, to)
     :pick(id) => if @plot.pick(id) is some(plant) {
       happening: Happening = :picked(action.gardener, plant.id)
       @events.push(Event { day: action.day, happening, credits: plant.flower_credits() })

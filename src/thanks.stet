@@ -69,7 +69,7 @@ pub spec fn may_water(action: Action, id: PlantId) -> Bool {
   match action.deed {
     :water(named) => is_same_plant(named, id)
     :plant(_, _) => sows(action, id)
-    :pick(_) => false
+    :pick(_) | :move(_, _) => false
   }
 }
 

@@ -1,6 +1,6 @@
 import ../garden { Garden, Plant }
 import ../src/action { Action, Birth, Day, Gardener, Origin, PlantId }
-import ../src/bed { Bed, Column, Row }
+import ../src/bed { Bed, Column, Place, Row }
 import ../src/seed { Color, Seed }
 
 pub const red_tulip = Seed { species: :tulip, color: :red }
@@ -8,6 +8,8 @@ pub const blue_vine = Seed { species: :vine, color: :blue }
 pub const yellow_daisy = Seed { species: :daisy, color: :yellow }
 
 pub fn bed_at(column: Column, row: Row) -> Bed { Bed { column, row } }
+
+pub fn in_bed(column: Column, row: Row) -> Place { :bed(bed_at(column, row)) }
 
 pub fn garden_of(actions: [Action]) -> Garden {
   var garden = Garden.new()
@@ -28,6 +30,21 @@ pub fn sow(edit garden: Garden, gardener: Gardener, day: Day, bed: Bed, seed: Se
 
 pub fn look_at(garden: Garden, day: Day, id: PlantId) -> Plant {
   garden.plants(day).first_where(plant => plant.id == id) else panic("the plant is missing")
+}
+
+pub fn places(garden: Garden, day: Day) -> List<Place> {
+  garden.plants(day).map(plant => plant.place)
+}
+
+pub fn move_to(edit garden: Garden, gardener: Gardener, day: Day, id: PlantId, bed: Bed) {
+  _ = garden.move_plant(gardener, day, id, :bed(bed))
+}
+
+// A vine, and the runner that it sends on day 6. It's dry from then on.
+pub fn vine_and_runner(edit garden: Garden, gardener: Gardener, bed: Bed) -> (PlantId, PlantId) {
+  vine = sow(edit garden, gardener, 0, bed, blue_vine)
+  _ = garden.water(gardener, 3, vine)
+  (vine, wild_plants(garden, 6)[0])
 }
 
 // Waters a plant on each day from `first` to `last`.

@@ -4,7 +4,7 @@
 
 import ../garden { Garden, Plant }
 import ../src/action { Action, Birth, Day, Gardener, Lineage, Origin, PlantId, Planting }
-import ../src/bed { Bed, Place }
+import ../src/bed { Bed, Destination, Place }
 import ../src/diary { Care, Entry, Happening }
 import ../src/growth { Stage }
 import ../src/seed { Color, Seed, Species }
@@ -19,6 +19,7 @@ data Specimen {
   nights_grown: List<Day> = [],
   flower_nights: List<Day> = [],
   is_open: Bool = false,
+  journey: List<Gardener?> = [],  // For each change of place, who placed it, if anyone did.
 }
 
 table nights_needed(species: Species) -> Int {
@@ -57,6 +58,24 @@ fn Specimen.stage(self) -> Stage {
   if @is_open { return :open }
   if @nights_grown.is_empty() { return :seed }
   if 2 * @nights_grown.size > nights_needed(@id.seed.species) { :leafy } else { :sprout }
+}
+
+fn Specimen.placer(self) -> Gardener? { try @journey.last() }
+
+fn Specimen.whose(self) -> Gardener? {
+  match @id.origin {
+    :sown(sower, _) => sower
+    :wild(_) => @placer()
+  }
+}
+
+fn Specimen.is_barred_to(self, gardener: Gardener) -> Bool {
+  @whose() is some(owner) and owner != gardener
+}
+
+fn Specimen.go(edit self, place: Place, placer: Gardener?) {
+  if place != @place { @journey.push(placer) }
+  @place = place
 }
 
 fn Specimen.care_by(self, helper: Gardener, nights: [Day]) -> List<Care> {
@@ -109,10 +128,10 @@ fn Model.act(edit self, action: Action) {
     :plant(bed, seed) => {
       var place: Place = :bed(bed)
       if @plants.find_where(plant => plant.place == :bed(bed)) is some(at) {
-        if @plants[at].id.origin is :sown(sower, _) and sower != gardener {
+        if @plants[at].is_barred_to(gardener) {
           place = @room_near(bed)
         } else {
-          @plants[at].place = @room_near(bed)
+          @plants[at].go(@room_near(bed), none)
         }
       }
 
@@ -120,6 +139,7 @@ fn Model.act(edit self, action: Action) {
       @plants.push(Specimen { id, place, waterings: [(gardener, day)] })
     }
     :water(id) => if @meant_by(id) is some(at) { @plants[at].waterings.push((gardener, day)) }
+    :move(id, to) => if @meant_by(id) is some(at) { @carry(gardener, at, to) }
     :pick(id) => if @meant_by(id) is some(at) and @plants[at].is_open {
       @plants[at].is_open = false
       plant = @plants[at]
@@ -127,6 +147,24 @@ fn Model.act(edit self, action: Action) {
       @thank(day, :picked(gardener, plant.id), helper, plant.care_by(helper, plant.flower_nights))
     }
   }
+}
+
+fn Model.carry(edit self, gardener: Gardener, at: Int, to: Destination) {
+  plant = @plants[at]
+  if plant.is_barred_to(gardener) { return }
+  :bed(bed) = to
+
+  rest = Model { plants: @plants.filter(other => other.id != plant.id) }
+  if rest.plants.any(other => other.place == :bed(bed) and other.is_barred_to(gardener)) {
+    if rest.nearest_free(bed) is some(free) { @plants[at].go(:bed(free), gardener) }
+    return
+  }
+
+  for edit other in @plants {
+    if other.place == :bed(bed) { other.go(plant.place, none) }
+  }
+
+  @plants[at].go(:bed(bed), gardener)
 }
 
 // Every plant grows first, so that two which open together can cross.
@@ -208,6 +246,7 @@ fn Model.drawn(self, today: Day) -> List<Plant> {
     place: plant.place,
     stage: plant.stage(),
     is_damp: not plant.waterers(today).is_empty(),
+    owner: plant.whose(),
   })
 }
 

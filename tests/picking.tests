@@ -33,6 +33,8 @@ test "a refusal says why" {
   expect "{Refusal.no_such_plant}" == "that plant isn't in the garden"
   expect "{Refusal.not_open}" == "that plant has no open flower"
   expect "{Refusal.no_turns_left}" == "that day's last turn has been used"
+  expect "{Refusal.others_plant}" == "that plant is the other person's"
+  expect "{Refusal.others_bed}" == "that bed holds a plant of the other person's"
 }
 
 test "when both pick the same flower, both keep it" {

@@ -125,7 +125,7 @@ fn could_have_watered(action: Action, plant: PlantId) -> Bool {
   match action.deed {
     :plant(bed, seed) => action.sown(bed, seed) == plant
     :water(id) => id == plant or (id.origin is :wild(_) and id.origin == plant.origin)
-    :pick(_) => false
+    :pick(_) | :move(_, _) => false
   }
 }
 
