@@ -11,7 +11,8 @@ import ./src/log { ActionLog }
 import ./src/replay { replay }
 import ./src/seed { Seed }
 import ./src/thanks {
-  cared_for, gave_rise_to, has_true_lineage, involves, is_sower, nights_owed, was_picked, was_sown,
+  cared_for, gave_rise_to, has_true_lineage, involves, is_sower, nights_owed, was_any_potted,
+  was_picked, was_sown,
 }
 
 part laws
@@ -197,8 +198,8 @@ export fn Garden.plants(self, today: Day) -> List<Plant> {
     every i in 0..j { result[i].place != result[j].place }
   }
 
-  // Nothing is in a pot while a bed is free.
-  claim if result.any(plant => plant.place is :pot(_)) {
+  // Nothing is in a pot while a bed is free, until someone moves a plant to a pot.
+  claim if result.any(plant => plant.place is :pot(_)) and not was_any_potted(@log.actions, today) {
     every bed: Bed { result.any(plant => plant.place == :bed(bed)) }
   }
 

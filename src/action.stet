@@ -71,6 +71,7 @@ fn Action.key(self) -> (Int, Int, Int, (Int, Int, Int), PlantKey) {
     :water(id) => ((1, 0, 0), id.key())
     :pick(id) => ((2, 0, 0), id.key())
     :move(id, :bed(bed)) => ((3, Int(bed.row), Int(bed.column)), id.key())
+    :move(id, :pot) => ((4, 0, 0), id.key())
   }
 
   (@day, @turn, Int(@gardener), rank, plant)

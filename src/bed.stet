@@ -26,5 +26,5 @@ pub fn Bed.touches(self, other: Bed) -> Bool { @distance(other) == 1 }
 // Where a plant stands. Pots are numbered from 0, and never run out.
 pub type Place = bed(Bed) | pot(Int)
 
-// Where a gardener asks for a plant to go.
-pub type Destination = | bed(Bed)
+// Where a gardener asks for a plant to go. They can't choose which pot.
+pub type Destination = bed(Bed) | pot

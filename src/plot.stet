@@ -4,6 +4,7 @@ import ./action { Birth, Day, Gardener, Origin, PlantId }
 import ./bed { Bed, Destination, Place, all_beds }
 import ./diary { Care, Credit }
 import ./growth { Growth, Ripening, Waterer, damp_nights }
+import ./pots { Pots }
 import ./seed { Color, Seed }
 import ./thanks { descends_from, is_same_plant, is_sower }
 
@@ -62,20 +63,19 @@ pub spec fn Occupant.accounts_for(self, credit: Credit) -> Bool {
 pub fn Occupant.flower_credits(self) -> List<Credit> { @credits(@growth.flower_nights) }
 
 // Plants are listed oldest first, and are never removed.
-pub type Plot { pub readonly plants: List<Occupant>, pots_used: Int }
+pub type Plot { pub readonly plants: List<Occupant>, pots: Pots }
   claim every j in 0..@plants.size {
     every i in 0..j { @plants[i].place != @plants[j].place }
   }
   claim every j in 0..@plants.size {
     every i in 0..j { not is_same_plant(@plants[i].id, @plants[j].id) }
   }
-  claim if @plants.any(plant => plant.place is :pot(_)) { @is_full() }
   claim every plant in @plants { plant.growth.suits(plant.id.seed.species) }
-  claim every plant in @plants {
-    if plant.place is :pot(number) { number < @pots_used }
+  claim every number: Int {
+    @pots.is_in_use(number) == @plants.any(plant => plant.place == :pot(number))
   }
 
-pub fn Plot.new() -> Plot { Plot { plants: [], pots_used: 0 } }
+pub fn Plot.new() -> Plot { Plot { plants: [], pots: Pots.new() } }
 
 pub spec fn Plot.holds(self, id: PlantId) -> Bool { @plants.any(plant => plant.id == id) }
 
@@ -120,7 +120,7 @@ pub fn Plot.sow(edit self, gardener: Gardener, id: PlantId) {
   var place: Place = :bed(id.bed)
   if @find_in(id.bed) is some(at) {
     spare = @spare_place(id.bed)
-    if spare is :pot(_) { @pots_used += 1 }
+    if spare is :pot(_) { @pots.fill_lowest() }
     if @plants[at].gives_way_to(gardener) { @plants[at].shift(spare) } else { place = spare }
   }
 
@@ -170,9 +170,18 @@ pub fn Plot.move(edit self, gardener: Gardener, id: PlantId, to: Destination) {
       bed = @bed_for_move(gardener, from, wanted) else return
       if from == :bed(bed) { return }
 
-      if @find_in(bed) is some(other) { @plants[other].shift(from) }
+      if @find_in(bed) is some(other) {
+        @plants[other].shift(from)
+      } else if from is :pot(number) {
+        @pots.empty(number)
+      }
+
       @plants[at].place = :bed(bed)
       @plants[at].placed_by = gardener
+    }
+    :pot => if from is :bed(_) {
+      @plants[at].shift(:pot(@pots.lowest_empty()))
+      @pots.fill_lowest()
     }
   }
 }
@@ -234,7 +243,7 @@ pub fn Plot.add_wild(
   }
 
   place = @spare_place(near)
-  if place is :pot(_) { @pots_used += 1 }
+  if place is :pot(_) { @pots.fill_lowest() }
   origin = @next_origin(mother, seed.color)
   id = PlantId { day, origin, bed: if place is :bed(bed) { bed } else { near }, seed }
   started_by = Gardener.all.filter(gardener => credits.any(credit => credit.gardener == gardener))
@@ -268,12 +277,12 @@ fn Plot.find(self, id: PlantId) -> Int? {
   }
 }
 
-// The nearest free bed, or else a new pot.
+// The nearest free bed, or else the first empty pot.
 fn Plot.spare_place(self, near: Bed) -> Place {
   claim every plant in @plants { plant.place != result }
   claim (result is :pot(_)) == @is_full()
 
-  nearest = @free_beds().min_by(bed => bed.distance(near)) else return :pot(@pots_used)
+  nearest = @free_beds().min_by(bed => bed.distance(near)) else return :pot(@pots.lowest_empty())
   :bed(nearest)
 }
 

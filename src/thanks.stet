@@ -65,6 +65,10 @@ pub spec fn was_picked(actions: [Action], picker: Gardener, id: PlantId, day: In
   }
 }
 
+pub spec fn was_any_potted(actions: [Action], today: Int) -> Bool {
+  any action in actions { action.day <= today and action.deed is :move(_, :pot) }
+}
+
 pub spec fn may_water(action: Action, id: PlantId) -> Bool {
   match action.deed {
     :water(named) => is_same_plant(named, id)

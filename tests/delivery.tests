@@ -1,5 +1,6 @@
 import random
 import ../src/action { Action }
+import ../src/bed { Destination }
 import ./helpers { bed_at, garden_of, red_tulip, yellow_daisy }
 
 test "order and repeats make no difference" (actions: List<Action>, shuffle: u32) {
@@ -24,6 +25,14 @@ test "two different actions with the same turn are both kept, in one order" {
   daisy = Action { ..tulip, deed: :plant(bed_at(0, 0), yellow_daisy) }
   expect garden_of([tulip, daisy]).actions() == [daisy, tulip]
   expect garden_of([daisy, tulip]).actions() == [daisy, tulip]
+}
+
+test "moves that differ only in where they go are all kept, in one order" {
+  planting = Action { day: 1, turn: 0, gardener: :child, deed: :plant(bed_at(0, 0), red_tulip) }
+  tulip = planting.sown(bed_at(0, 0), red_tulip)
+  places: List<Destination> = [:bed(bed_at(0, 0)), :bed(bed_at(1, 0)), :bed(bed_at(0, 1)), :pot]
+  moves = places.map(to => Action { ..planting, deed: :move(tulip, to) })
+  expect garden_of(moves).actions() == moves and garden_of(moves.reversed()).actions() == moves
 }
 
 type FewDays = u32 where it < 12

@@ -95,8 +95,14 @@ fn Model.nearest_free(self, near: Bed) -> Bed? {
   free.sorted_by(bed => (steps(bed, near), bed.row, bed.column)).first()
 }
 
+fn Model.empty_pot(self) -> Place {
+  var number = 0
+  while @plants.any(plant => plant.place == :pot(number)) { number += 1 }
+  :pot(number)
+}
+
 fn Model.room_near(self, near: Bed) -> Place {
-  bed = @nearest_free(near) else return :pot(@plants.count(plant => plant.place is :pot(_)))
+  bed = @nearest_free(near) else return @empty_pot()
   :bed(bed)
 }
 
@@ -152,7 +158,10 @@ fn Model.act(edit self, action: Action) {
 fn Model.carry(edit self, gardener: Gardener, at: Int, to: Destination) {
   plant = @plants[at]
   if plant.is_barred_to(gardener) { return }
-  :bed(bed) = to
+  :bed(bed) = to else {
+    if plant.place is :bed(_) { @plants[at].go(@empty_pot(), none) }
+    return
+  }
 
   rest = Model { plants: @plants.filter(other => other.id != plant.id) }
   if rest.plants.any(other => other.place == :bed(bed) and other.is_barred_to(gardener)) {

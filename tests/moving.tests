@@ -83,6 +83,7 @@ test "a move is refused for the first reason that holds, and records nothing" {
     :bed(daisy.bed),
   ) fails :no_such_plant
   expect garden.move_plant(:child, 1, daisy, :bed(bed_at(4, 0))) fails :others_plant
+  expect garden.move_plant(:child, 1, daisy, :pot) fails :others_plant
   expect garden.move_plant(:child, 1, daisy, :bed(daisy.bed)) fails :others_plant
   expect garden.move_plant(:child, 1, tulip, :bed(daisy.bed)) fails :others_bed
   expect garden.actions() == known
@@ -131,6 +132,13 @@ test "a runner that both move is the first mover's, and the other's planting goe
   exchange(edit home, edit away)
   expect places(home, 8) == [in_bed(0, 0), in_bed(4, 2), in_bed(4, 1)]
   expect look_at(home, 8, runner).owner == :parent
+
+  // In a pot it's nobody's again, so the child can have it.
+  home.receive([away.move_plant(:parent, 9, runner, :pot)])
+  expect look_at(home, 9, runner).place == :pot(0) and look_at(home, 9, runner).owner is none
+  move_to(edit home, :child, 10, runner, bed_at(0, 3))
+  expect look_at(home, 10, runner).place == in_bed(0, 3)
+    and look_at(home, 10, runner).owner == :child
 }
 
 test "a move follows a runner that late news shifts, and does nothing if that undoes it" {
