@@ -10,8 +10,9 @@ pub type Happening =
 
 pub type Care =
   | planted(PlantId)
-  | brought_about(PlantId)                // Their care helped this wild plant to come up.
+  | brought_about(PlantId)  // Their care helped this wild plant to come up.
   | watered(plant: PlantId, nights: Int)  // For that many nights, it grew on their water alone.
+  | moved(PlantId)  // It spread or crossed from the bed where they had placed it.
 
 pub data Credit { gardener: Gardener, care: Care }
 
@@ -60,7 +61,7 @@ fn describe(happening: Happening) -> Text {
 
 fn Care.plant(self) -> PlantId {
   match self {
-    :planted(plant) | :brought_about(plant) | :watered(plant, _) => plant
+    :planted(plant) | :brought_about(plant) | :watered(plant, _) | :moved(plant) => plant
   }
 }
 
@@ -69,5 +70,6 @@ fn Care.phrase(self, name: Str) -> Text {
     :planted(_) => "planted {name}"
     :brought_about(_) => "helped {name} come up"
     :watered(_, nights) => "kept {name} watered for {nights.with_noun("night", "nights")}"
+    :moved(_) => "moved {name} into place"
   }
 }

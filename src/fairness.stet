@@ -35,7 +35,7 @@ pub spec fn History.credits_starts_fairly(self, today: Day) -> Bool {
       involves(event.happening, id) and id.day < event.day and match credit.care {
         :planted(_) => is_sower(credit.gardener, id) and @plot.holds(id)
         :brought_about(_) => helped_up(@events, credit.gardener, id)
-        :watered(_, _) => true
+        :watered(_, _) | :moved(_) => true
       }
     }
   }

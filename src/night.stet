@@ -42,7 +42,7 @@ pub fn pass_night(edit plot: Plot, edit events: List<Event>, day: Day) {
 
     spec before = plot
     offspring = if plant.id.seed.species == :vine {
-      spread(edit plot, day, plant, credits)
+      spread(edit plot, day, plant, plant.credits(ripening.nights, for_offspring: true))
     } else {
       cross(edit plot, day, plant)
     }
@@ -90,7 +90,7 @@ fn cross(edit plot: Plot, day: Day, mother: Occupant) -> Event? {
   // Only a new kind earns a pot, or every flower in a full garden would add one.
   if plot.free_beds().is_empty() and plot.plants.any(plant => plant.id.seed == seed) { return none }
 
-  credits = mother.flower_credits() + partner.flower_credits()
+  credits = mother.flower_credits(for_offspring: true) + partner.flower_credits(for_offspring: true)
   seedling = plot.add_wild(day, mother.id, bed, seed, credits)
   Event { day, happening: :crossed(mother.id, partner.id, seedling), credits }
 }

@@ -30,8 +30,9 @@ fn Occupant.shift(edit self, place: Place) {
   @placed_by = none
 }
 
-// Who started this plant, and whose water it depended on during some nights of its growth.
-pub fn Occupant.credits(self, nights: [Waterer]) -> List<Credit> {
+// Who started this plant, and whose water it depended on during some nights of its growth. Where it
+// stands matters only to a runner or a cross, so only those credit whoever placed it.
+pub fn Occupant.credits(self, nights: [Waterer], for_offspring: Bool = false) -> List<Credit> {
   claim every credit in result { @accounts_for(credit) }
   claim every credit in result {
     if credit.care is :watered(_, count) {
@@ -41,6 +42,10 @@ pub fn Occupant.credits(self, nights: [Waterer]) -> List<Credit> {
 
   start: Care = if @id.origin is :wild(_) { :brought_about(@id) } else { :planted(@id) }
   var credits = @started_by.map(gardener => Credit { gardener, care: start })
+  if for_offspring and @placed_by is some(gardener) {
+    credits.push(Credit { gardener, care: :moved(@id) })
+  }
+
   for gardener in Gardener.all {
     alone = nights.count(waterer => waterer == :only(gardener))
     if alone > 0 {
@@ -51,16 +56,20 @@ pub fn Occupant.credits(self, nights: [Waterer]) -> List<Credit> {
   credits
 }
 
-// The credit is for this plant, and if it's for its start, it goes to someone who started it.
+// The credit is for this plant, and one for its start or its place goes to someone who gave it
+// that.
 pub spec fn Occupant.accounts_for(self, credit: Credit) -> Bool {
   match credit.care {
     :planted(id) => id == @id and id.origin is not :wild(_) and @started_by.has(credit.gardener)
     :brought_about(id) => id == @id and id.origin is :wild(_) and @started_by.has(credit.gardener)
     :watered(id, _) => id == @id
+    :moved(id) => id == @id and @placed_by == credit.gardener
   }
 }
 
-pub fn Occupant.flower_credits(self) -> List<Credit> { @credits(@growth.flower_nights) }
+pub fn Occupant.flower_credits(self, for_offspring: Bool = false) -> List<Credit> {
+  @credits(@growth.flower_nights, for_offspring)
+}
 
 // Plants are listed oldest first, and are never removed.
 pub type Plot { pub readonly plants: List<Occupant>, pots: Pots }

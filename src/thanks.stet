@@ -15,7 +15,7 @@ pub spec fn is_sower(gardener: Gardener, id: PlantId) -> Bool {
 
 pub spec fn cared_for(care: Care) -> PlantId {
   match care {
-    :planted(id) | :brought_about(id) | :watered(id, _) => id
+    :planted(id) | :brought_about(id) | :watered(id, _) | :moved(id) => id
   }
 }
 

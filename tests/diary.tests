@@ -2,7 +2,8 @@ import ../garden { Garden }
 import ../src/action { Day, Gardener }
 import ../src/diary { Care, Entry }
 import ./helpers {
-  bed_at, blue_vine, garden_of, raise, red_tulip, sow, tend, wild_plants, yellow_daisy,
+  bed_at, blue_vine, exchange, garden_of, in_bed, look_at, move_to, raise, red_tulip, sow, tend,
+  vine_and_runner, wild_plants, yellow_daisy,
 }
 
 test "the diary counts the nights that only the other's water covered" {
@@ -139,6 +140,59 @@ test "the parent's diary thanks the child, for each of two flowers that look the
       + "Your child kept the red tulip watered for 2 nights, "
       + "and planted the red tulip and kept it watered for 5 nights.",
   ]
+}
+
+// The tulip opens on day 5, and the daisy, which the parent brings beside it, on day 4.
+fn garden_with_daisy_moved_on(day: Day) -> Garden {
+  var home = Garden.new(), away = Garden.new()
+  tulip = sow(edit home, :child, 0, bed_at(2, 1), red_tulip)
+  daisy = sow(edit away, :parent, 0, bed_at(5, 3), yellow_daisy)
+  _ = home.water(:child, 3, tulip)
+  _ = away.water(:parent, 3, daisy)
+  move_to(edit away, :parent, day, daisy, bed_at(3, 1))
+  exchange(edit home, edit away)
+  home
+}
+
+test "a cross thanks the other for moving a flower into place" {
+  garden = garden_with_daisy_moved_on(4)
+  seedling = wild_plants(garden, 5)[0]
+  expect "{seedling.seed}" == "orange tulip" and seedling.day == 5
+  expect look_at(garden, 5, seedling).place == in_bed(2, 0)
+  expect garden.diary(:child, 5).filter(entry => entry.day == 5).map(entry => "{entry}") == [
+    "The red tulip crossed with the yellow daisy beside it, and a new orange tulip came up. "
+      + "Your parent planted the yellow daisy and moved it into place "
+      + "and kept it watered for 4 nights.",
+  ]
+
+  expect wild_plants(garden_with_daisy_moved_on(5), 30).is_empty()
+}
+
+test "a move alone earns thanks for a runner and what it does next, but not for a flower or a pick" {
+  var garden = Garden.new()
+  (_, runner) = vine_and_runner(edit garden, :child, bed_at(0, 0))
+  move_to(edit garden, :parent, 6, runner, bed_at(4, 2))
+  tend(edit garden, :child, runner, 6, 9)
+  _ = garden.pick(:child, 12, runner)
+  tend(edit garden, :child, wild_plants(garden, 12)[1], 12, 15)
+
+  expect garden.diary(:child, 18).map(entry => "{entry.day}: {entry}") == [
+    "12: The blue vine spread to the next bed. Your parent moved it into place.",
+    "18: The blue vine opened. Your parent helped it come up.",
+    "18: The blue vine spread to the next bed. Your parent helped it come up.",
+  ]
+}
+
+test "a move earns no thanks once the plant has been shifted, even back to the same bed" {
+  var garden = Garden.new()
+  (_, runner) = vine_and_runner(edit garden, :child, bed_at(0, 0))
+  move_to(edit garden, :parent, 6, runner, bed_at(4, 2))
+  tend(edit garden, :child, runner, 6, 9)
+  tulip = sow(edit garden, :parent, 7, bed_at(4, 2), red_tulip)
+  move_to(edit garden, :parent, 8, tulip, bed_at(4, 1))
+
+  expect look_at(garden, 12, runner).place == in_bed(4, 2) and wild_plants(garden, 12).size == 2
+  expect garden.diary(:child, 12).is_empty()
 }
 
 test "the diary is the same wherever the app starts counting days" {

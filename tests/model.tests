@@ -78,10 +78,16 @@ fn Specimen.go(edit self, place: Place, placer: Gardener?) {
   @place = place
 }
 
-fn Specimen.care_by(self, helper: Gardener, nights: [Day]) -> List<Care> {
+fn Specimen.care_by(
+  self,
+  helper: Gardener,
+  nights: [Day],
+  is_breeding: Bool = false,
+) -> List<Care> {
   var care = List<Care>()
   if @id.origin is :sown(sower, _) and sower == helper { care.push(:planted(@id)) }
   if @helpers.has(helper) { care.push(:brought_about(@id)) }
+  if is_breeding and @placer() == helper { care.push(:moved(@id)) }
   alone = nights.count(night => @waterers(night) == Set.of([helper]))
   if alone > 0 { care.push(:watered(@id, alone)) }
   care
@@ -212,7 +218,13 @@ fn Model.send_runner(edit self, day: Day, vine: Specimen, bed: Bed, nights: [Day
   if steps(free, bed) > 1 { return }
 
   id = PlantId { day, origin: @born_of(vine.id, vine.id.seed.color), bed: free, seed: vine.id.seed }
-  @come_up(id, vine.id, :bed(free), :spread(vine.id, id), helper => vine.care_by(helper, nights))
+  @come_up(
+    id,
+    vine.id,
+    :bed(free),
+    :spread(vine.id, id),
+    helper => vine.care_by(helper, nights, is_breeding: true),
+  )
 }
 
 fn Model.set_seed(edit self, day: Day, mother: Specimen, bed: Bed) {
@@ -232,7 +244,8 @@ fn Model.set_seed(edit self, day: Day, mother: Specimen, bed: Bed) {
   origin = @born_of(mother.id, seed.color)
   id = PlantId { day, origin, bed: @nearest_free(bed) else bed, seed }
   @come_up(id, mother.id, @room_near(bed), :crossed(mother.id, partner.id, id), helper => {
-    mother.care_by(helper, mother.flower_nights) + partner.care_by(helper, partner.flower_nights)
+    mother.care_by(helper, mother.flower_nights, is_breeding: true)
+      + partner.care_by(helper, partner.flower_nights, is_breeding: true)
   })
 }
 

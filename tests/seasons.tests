@@ -153,6 +153,11 @@ fn is_earned(care: Care, entry: Entry, done: [Action], diary: [Entry]) -> Bool {
     )
     :watered(plant, nights) => 1 <= nights <= plant.seed.species.nights_to_flower
       and nights <= nights_owed(done, entry.helper, plant, entry.day)
+    :moved(plant) => done.any(
+      action => action.gardener == entry.helper
+        and action.deed is :move(id, :bed(_))
+        and (id == plant or (id.origin is :wild(_) and id.origin == plant.origin))
+    )
     :brought_about(plant) => diary.any(
       birth => birth.happening is :spread(_, young) | :crossed(_, _, young) and young == plant
     )
