@@ -2,9 +2,9 @@
 // and more than once.
 
 import random
-import ../garden { Flower, Garden }
+import ../garden { Flower, Garden, Plant }
 import ../src/action { Action, Day, Deed, Gardener, PlantId }
-import ../src/bed { all_beds }
+import ../src/bed { Destination, all_beds }
 import ../src/diary { Care, Entry }
 import ../src/seed { Color, Seed, Species }
 import ./helpers { born_of, exchange, garden_of }
@@ -31,6 +31,34 @@ fn take_turn(edit garden: Garden, edit rng: random.Rng, gardener: Gardener, day:
   }
 }
 
+fn any_destination(edit rng: random.Rng) -> Destination {
+  if rng.below(4) == 0 { :pot } else { :bed(any_of(edit rng, all_beds[..12])) }
+}
+
+// Tries to move any plant anywhere. Its own phone refuses, or else does just what was asked.
+fn try_move(edit garden: Garden, edit rng: random.Rng, gardener: Gardener, day: Day) -> Action? {
+  before = garden.plants(day)
+  (at, to) = (rng.below(before.size), any_destination(edit rng))
+  theirs = before.filter(plant => plant.owner == gardener.other())
+  if theirs.any(plant => plant == before[at] or (to is :bed(bed) and plant.place == :bed(bed))) {
+    expect garden.move_plant(gardener, day, before[at].id, to) fails :others_plant | :others_bed
+    return none
+  }
+
+  action = garden.move_plant(gardener, day, before[at].id, to)
+  after = garden.plants(day)
+  expect match to {
+    :bed(bed) => after[at].place == :bed(bed)
+    :pot => after[at].place is :pot(_)
+  }
+
+  expect after.filter(plant => plant.owner == gardener.other()) == theirs
+  expect after.map(without_place) == before.map(without_place)
+  action
+}
+
+fn without_place(plant: Plant) -> Plant { Plant { ..plant, place: :pot(0), owner: none } }
+
 fn flowers_picked(done: [Action], gardener: Gardener) -> List<Flower> {
   var flowers = List<Flower>()
   for action in done {
@@ -42,7 +70,7 @@ fn flowers_picked(done: [Action], gardener: Gardener) -> List<Flower> {
   flowers
 }
 
-fn play(seed: u32) -> Season {
+fn play(seed: u32, has_moves: Bool) -> Season {
   var rng = random.new(seed), gardens = [Garden.new(), Garden.new()], done = List<Action>()
   for day in 0..=last_day {
     for gardener in Gardener.all {
@@ -55,6 +83,9 @@ fn play(seed: u32) -> Season {
       }
 
       for _ in 0..3 { done.push(take_turn(edit garden, edit rng, gardener, day)) }
+      if has_moves and try_move(edit garden, edit rng, gardener, day) is some(action) {
+        done.push(action)
+      }
     }
   }
 
@@ -63,14 +94,16 @@ fn play(seed: u32) -> Season {
 }
 
 test "both gardens end up alike, with every planting and every picked flower" {
-  season = play(u32(each(0..25)))
+  has_moves = each(false, true)
+  season = play(u32(each(0..25)), has_moves)
   [home, away] = season.gardens
   plants = home.plants(last_day)
   expect plants == away.plants(last_day)
   expect plants.count(plant => plant.id.origin is not :wild(_))
     == season.done.count(action => action.deed is :plant(_, _))
   expect Set.of(plants.map(plant => plant.id)).size == plants.size
-  expect plants.count(plant => plant.place is :bed(_)) == min(plants.size, 24)
+  expect Set.of(plants.map(plant => plant.place)).size == plants.size
+  expect has_moves or plants.count(plant => plant.place is :bed(_)) == min(plants.size, 24)
   for gardener in Gardener.all {
     expect home.diary(gardener, last_day) == away.diary(gardener, last_day)
     for garden in season.gardens {
@@ -80,12 +113,26 @@ test "both gardens end up alike, with every planting and every picked flower" {
 }
 
 test "a season's plants and diaries are those of the plain rules, on every day" {
-  expect_plain_rules(play(u32(each(0..25))).gardens[0], last_day)
+  expect_plain_rules(play(u32(each(0..25)), each(false, true)).gardens[0], last_day)
+}
+
+test "once all the mail is in, nobody's action has shifted or taken a plant of the other's" {
+  var garden = Garden.new()
+  for action in play(u32(each(0..25)), true).gardens[0].actions() {
+    before = garden.plants(action.day)
+    garden.receive([action])
+    after = garden.plants(action.day)
+    for at, plant in before {
+      if plant.owner == action.gardener.other() {
+        expect after[at].place == plant.place and after[at].owner == plant.owner
+      }
+    }
+  }
 }
 
 // Few kinds and much water, so that the beds fill up with wild plants that look alike. The clock
 // goes back as well as forward, and some actions are ones that no phone would have allowed.
-fn unruly_garden(seed: u32) -> Garden {
+fn unruly_garden(seed: u32, has_moves: Bool) -> Garden {
   var rng = random.new(seed), garden = Garden.new(), today: Day = 0
   for _ in 0..40 {
     today = u32(max(0, Int(today) + any_of(edit rng, [-2, 0, 1, 1, 2, 2, 2, 5])))
@@ -97,6 +144,9 @@ fn unruly_garden(seed: u32) -> Garden {
       id = any_of(edit rng, [plant.id, plant.id, plant.id, elsewhere, later, unborn])
       deed: Deed = if rng.below(5) == 0 { :pick(id) } else { :water(id) }
       news.push(any_action(edit rng, today, deed))
+      if has_moves and rng.below(5) == 0 {
+        news.push(any_action(edit rng, today, :move(id, any_destination(edit rng))))
+      }
     }
 
     if rng.below(3) == 0 {
@@ -116,7 +166,7 @@ fn any_action(edit rng: random.Rng, day: Day, deed: Deed) -> Action {
 }
 
 test "so are those of a crowded garden, with wrong clocks and care for plants that never were" {
-  garden = unruly_garden(u32(each(0..25)))
+  garden = unruly_garden(u32(each(0..25)), each(false, true))
   expect_plain_rules(garden, garden.actions().last()?.day else 0)
 }
 
@@ -165,7 +215,7 @@ fn is_earned(care: Care, entry: Entry, done: [Action], diary: [Entry]) -> Bool {
 }
 
 test "the diary thanks the other person only for what they had done by then" {
-  season = play(u32(each(0..25)))
+  season = play(u32(each(0..25)), each(false, true))
   for reader in Gardener.all {
     diary = season.gardens[0].diary(reader, last_day)
     expect not diary.is_empty()
