@@ -4,7 +4,7 @@ use stet_garden::Color::{Blue, Red, White, Yellow};
 use stet_garden::Gardener::{Child, Parent};
 use stet_garden::Species::{Daisy, Sunflower, Tulip, Vine};
 use stet_garden::{Action, Bed, Color, Garden, Gardener, Place, Plant, Seed, Species, Stage};
-use stet_garden::{COLUMNS, ROWS};
+use stet_garden::{Destination, COLUMNS, ROWS};
 
 type Outcome<T = ()> = Result<T, Box<dyn std::error::Error>>;
 
@@ -37,9 +37,24 @@ impl Phone {
             }
         }
 
+        if self.owner == Parent && today == 9 {
+            self.move_newest_plant(today, Bed { column: 4, row: 1 })?;
+        }
+
         let days_between_visits = if self.owner == Child { 5 } else { 7 };
         if today % days_between_visits == 4 {
             self.visit(today)?;
+        }
+        Ok(())
+    }
+
+    fn move_newest_plant(&mut self, today: u32, bed: Bed) -> Outcome {
+        let plants = self.garden.plants(today)?;
+        if let Some(plant) = plants.iter().rfind(|plant| plant.owner == Some(self.owner)) {
+            let to = Destination::Bed(bed);
+            self.outbox.push(self.garden.move_plant(self.owner, today, &plant.id, &to)?);
+            let (who, seed) = (self.owner, plant.id.seed);
+            println!("\nDay {today}: {who:?} moves the {seed} to ({}, {}).", bed.column, bed.row);
         }
         Ok(())
     }

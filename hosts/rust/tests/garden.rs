@@ -1,6 +1,7 @@
+use std::mem::discriminant;
 use stet_garden::{
-    stet, Action, Bed, Color, Deed, Garden, Gardener, Origin, Place, PlantId, Refusal, Seed,
-    Species,
+    stet, Action, Bed, Color, Deed, Destination, Garden, Gardener, Origin, Place, PlantId, Refusal,
+    Seed, Species,
 };
 use Gardener::{Child, Parent};
 
@@ -83,6 +84,42 @@ fn a_runner_keeps_its_origin_and_its_water_when_late_news_moves_it() -> Outcome 
     assert_eq!(moved.place, Place::Bed(Bed { column: 0, row: 1 }));
     assert_eq!(moved.id.origin, runner.origin);
     assert!(moved.is_damp);
+    Ok(())
+}
+
+#[test]
+fn a_plant_goes_to_a_pot_and_back_but_only_for_its_owner() -> Outcome {
+    let (mut home, mut away) = (Garden::new()?, Garden::new()?);
+    let bed = Bed { column: 3, row: 2 };
+    home.plant(Child, 0, &CORNER, &RED_TULIP)?;
+    let tulip = home.plants(0)?.remove(0).id;
+    home.move_plant(Child, 1, &tulip, &Destination::Pot)?;
+    home.move_plant(Child, 2, &tulip, &Destination::Bed(bed))?;
+
+    away.receive(&home.actions()?)?;
+    assert_eq!(away.plants(1)?[0].place, Place::Pot(0));
+    assert_eq!(away.plants(2)?[0].place, Place::Bed(bed));
+    assert_eq!(away.plants(2)?[0].owner, Some(Child));
+    let not_theirs = away.move_plant(Parent, 3, &tulip, &Destination::Pot);
+    assert!(matches!(not_theirs, Err(stet::Error::Failed(Refusal::OthersPlant))));
+    Ok(())
+}
+
+#[test]
+fn a_move_to_a_bed_outside_the_garden_is_rejected_as_a_planting_is() -> Outcome {
+    let mut garden = Garden::new()?;
+    let first = garden.plant(Child, 0, &CORNER, &RED_TULIP)?;
+    let plant = garden.plants(0)?.remove(0).id;
+    let outside = Bed { column: 0, row: 4 };
+    let to = Destination::Bed(outside);
+
+    let for_planting = garden.plant(Child, 1, &outside, &RED_TULIP).unwrap_err();
+    let for_move = garden.move_plant(Child, 1, &plant, &to).unwrap_err();
+    assert_eq!(discriminant(&for_move), discriminant(&for_planting));
+
+    let bad = Action { day: 1, turn: 0, gardener: Child, deed: Deed::Move { plant, to } };
+    assert!(garden.receive(&[planting(Parent, 1, CORNER), bad]).is_err());
+    assert_eq!(garden.actions()?, [first]);
     Ok(())
 }
 
