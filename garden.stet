@@ -5,14 +5,14 @@ must only panic explicitly
 
 import ./src/action { Action, Day, Deed, Gardener, PlantId, Turn, comes_before }
 import ./src/bed { Bed, Destination, Place }
-import ./src/diary { Entry }
+import ./src/diary { Credit, Entry, Event }
 import ./src/growth { Stage }
 import ./src/log { ActionLog }
-import ./src/replay { replay }
+import ./src/replay { helped_up, replay }
 import ./src/seed { Seed }
 import ./src/thanks {
-  cared_for, gave_rise_to, has_true_lineage, involves, is_sower, nights_owed, was_any_potted,
-  was_picked, was_sown,
+  cared_for, gave_rise_to, has_offspring, has_true_lineage, involves, is_sower, nights_owed,
+  was_any_potted, was_moved, was_picked, was_sown,
 }
 
 part laws
@@ -137,6 +137,24 @@ export fn Garden.move_plant(
   id: PlantId,
   to: Destination,
 ) -> Action fails Refusal {
+  spec shown = (old self).plants(today)
+
+  // It's refused for the first of these reasons that holds, and for no other.
+  claim if not shown.any(plant => plant.id == id) {
+    fails :no_such_plant
+  } else if shown.any(plant => plant.id == id and plant.owner == gardener.other()) {
+    fails :others_plant
+  } else if to is :bed(bed)
+      and shown.any(plant => plant.place == :bed(bed) and plant.owner == gardener.other()) {
+    fails :others_bed
+  } else if (old self).is_out_of_turns(today) {
+    fails :no_turns_left
+  } else {
+    succeeds and is_recorded(old self, self, result, gardener, today, :move(id, to))
+  }
+
+  claim if fails { identical(self, old self) }
+
   plants = @plants(today)
   other = gardener.other()
   if look_up(plants, id).owner == other { fail :others_plant }
@@ -185,6 +203,14 @@ export fn Garden.plants(self, today: Day) -> List<Plant> {
   claim every plant in result {
     if plant.id.origin is not :wild(_) {
       plant.id.day <= today and was_sown(@log.actions, plant.id)
+    }
+  }
+
+  // A planting is its sower's, and a wild plant is only ever owned by someone who had moved it.
+  claim every plant in result {
+    match plant.id.origin {
+      :sown(sower, _) => plant.owner == sower
+      :wild(_) => if plant.owner is some(owner) { was_moved(@log.actions, owner, plant.id, today) }
     }
   }
 
@@ -252,6 +278,16 @@ export fn Garden.diary(self, reader: Gardener, today: Day) -> List<Entry> {
     }
   }
 
+  // If it says that they moved a plant into place, they did so on an earlier day, and the entry is
+  // for a runner or a cross.
+  claim every entry in result {
+    every care in entry.care {
+      if care is :moved(id) {
+        has_offspring(entry.happening) and was_moved(@log.actions, entry.helper, id, entry.day - 1)
+      }
+    }
+  }
+
   // If it says that you picked a flower, you picked from that very plant on that day.
   claim every entry in result {
     if entry.happening is :picked(_, id) { was_picked(@log.actions, reader, id, entry.day) }
@@ -260,7 +296,10 @@ export fn Garden.diary(self, reader: Gardener, today: Day) -> List<Entry> {
   // Plants are told apart by lineage, so a newborn's has to be that of the plant that it came from.
   claim every entry in result { has_true_lineage(entry.happening) }
 
-  replay(@log.actions, today).events.filter_map(event => event.entry_for(reader))
+  events = replay(@log.actions, today).events
+  entries = events.filter_map(event => event.entry_for(reader))
+  proof entries_match_events(events, reader, entries)
+  entries
 }
 
 fn look_up(plants: [Plant], id: PlantId) -> Plant fails Refusal {

@@ -20,3 +20,24 @@ pub fn late_news_takes_no_flower(edit garden: Garden, news: [Action], gardener: 
   after = garden.basket(gardener)
   before.all(flower => after.has(flower))
 }
+
+// Each entry's thanks are credits of one event, and each birth that the other helped has an entry.
+proof fn entries_match_events(events: [Event], reader: Gardener, entries: [Entry]) {
+  require entries == events.filter_map(event => event.entry_for(reader))
+
+  claim every entry in entries {
+    entry.helper == reader.other() and every care in entry.care {
+      events.any(
+        event => event.day == entry.day
+          and event.happening == entry.happening
+          and event.credits.has(Credit { gardener: entry.helper, care })
+      )
+    }
+  }
+
+  claim every id: PlantId {
+    if helped_up(events, reader.other(), id) {
+      entries.any(birth => birth.day == id.day and gave_rise_to(birth.happening, id))
+    }
+  }
+}

@@ -9,6 +9,21 @@ spec fn History.is_fair(self, actions: [Action], done: Int, today: Day) -> Bool 
     and @counts_water(actions, done, today)
     and @credits_water_fairly(actions)
     and @names_plants_truly(actions)
+    and @credits_moves_fairly(actions, today)
+}
+
+// Whoever counts as having placed a plant, now or in an event, had really moved it by then.
+pub spec fn History.credits_moves_fairly(self, actions: [Action], today: Day) -> Bool {
+  (every plant in @plot.plants {
+    if plant.placed_by is some(mover) { was_moved(actions, mover, plant.id, today) }
+  })
+    and every event in @events {
+      every credit in event.credits {
+        if credit.care is :moved(id) {
+          has_offspring(event.happening) and was_moved(actions, credit.gardener, id, event.day - 1)
+        }
+      }
+    }
 }
 
 // Each pick is of the plant that its picker chose, and each newborn is named after its mother.

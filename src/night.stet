@@ -5,13 +5,14 @@ import ./bed { Bed }
 import ./diary { Credit, Event }
 import ./growth { Growth }
 import ./plot { Occupant, Plot }
-import ./thanks { cared_for, gave_rise_to, has_true_lineage, involves }
+import ./thanks { cared_for, gave_rise_to, has_offspring, has_true_lineage, involves }
 
 part night_laws
 
 // Passes the night that ends on the morning of `day`, and adds what happened to `events`.
 pub fn pass_night(edit plot: Plot, edit events: List<Event>, day: Day) {
   claim plot.follows(old plot)
+  claim if (old plot).pots_only_when_full() { plot.pots_only_when_full() }
   claim is_night(old plot, old events, plot, events, day)
 
   ripe = plot.grow()
@@ -19,6 +20,7 @@ pub fn pass_night(edit plot: Plot, edit events: List<Event>, day: Day) {
   for (plant, ripening) in ripe {
     invariant every at, each_plant in grown.plants { plot.plants.get(at) == each_plant }
     invariant is_night(old plot, old events, plot, events, day)
+    invariant if (old plot).pots_only_when_full() { plot.pots_only_when_full() }
 
     credits = plant.credits(ripening.nights)
     prove every credit in credits {

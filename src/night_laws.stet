@@ -12,6 +12,7 @@ pub spec fn is_birth(event: Event, gardener: Gardener, id: PlantId) -> Bool {
 pub spec fn stems_from(event: Event, evening: Plot) -> Bool {
   every credit in event.credits {
     involves(event.happening, cared_for(credit.care))
+      and (credit.care is not :moved(_) or has_offspring(event.happening))
       and evening.plants.any(
         plant => plant.accounts_for(credit) and is_owed_by_morning(plant, credit)
       )
@@ -41,6 +42,8 @@ pub spec fn is_night(
     and (every at, plant in morning.plants {
       if at < evening.plants.size {
         plant.id == evening.plants[at].id
+          and plant.place == evening.plants[at].place
+          and plant.placed_by == evening.plants[at].placed_by
           and plant.started_by == evening.plants[at].started_by
           and plant.growth.is_night_after(evening.plants[at].growth)
       } else {
@@ -64,13 +67,18 @@ spec fn is_offspring(before: Plot, after: Plot, birth: Event?, day: Day) -> Bool
   if after.plants.size != before.plants.size + 1 { return false }
   young = after.plants[before.plants.size]
   is_overnight(event, day)
+    and has_offspring(event.happening)
     and is_newborn(young, day)
+    and (young.place is :bed(_) or before.is_full())
     and (every gardener in young.started_by { is_birth(event, gardener, young.id) })
     and every at, plant in before.plants { after.plants[at] == plant }
 }
 
 spec fn is_newborn(plant: Occupant, day: Day) -> Bool {
-  plant.id.origin is :wild(_) and plant.id.day == day and plant.growth == Growth.new()
+  plant.id.origin is :wild(_)
+    and plant.id.day == day
+    and plant.growth == Growth.new()
+    and plant.placed_by is none
 }
 
 spec fn is_for_flower(credit: Credit, plant: Occupant) -> Bool {

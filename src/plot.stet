@@ -20,6 +20,11 @@ pub fn Occupant.owner(self) -> Gardener? {
   if @id.origin is :sown(sower, _) { sower } else { @placed_by }
 }
 
+// It's theirs if they sowed it, or if it's wild and they placed it.
+pub spec fn Occupant.belongs_to(self, gardener: Gardener) -> Bool {
+  is_sower(gardener, @id) or (@id.origin is :wild(_) and @placed_by == gardener)
+}
+
 // Nobody shifts the other person's plant. Other plants make room, or a garden whose beds had filled
 // up could never change again.
 fn Occupant.gives_way_to(self, gardener: Gardener) -> Bool { @owner() != gardener.other() }
@@ -33,7 +38,10 @@ fn Occupant.shift(edit self, place: Place) {
 // Who started this plant, and whose water it depended on during some nights of its growth. Where it
 // stands matters only to a runner or a cross, so only those credit whoever placed it.
 pub fn Occupant.credits(self, nights: [Waterer], for_offspring: Bool = false) -> List<Credit> {
-  claim every credit in result { @accounts_for(credit) }
+  claim every credit in result {
+    @accounts_for(credit) and (for_offspring or credit.care is not :moved(_))
+  }
+
   claim every credit in result {
     if credit.care is :watered(_, count) {
       1 <= count == nights.count(waterer => waterer == :only(credit.gardener))
@@ -94,6 +102,19 @@ pub spec fn Plot.is_full(self) -> Bool {
   every bed: Bed { @is_taken(bed) }
 }
 
+pub spec fn Plot.pots_only_when_full(self) -> Bool {
+  @is_full() or @plants.all(plant => plant.place is :bed(_))
+}
+
+// Every plant of the other person's is where it was, and is placed as it was.
+pub spec fn Plot.respects(self, before: Plot, gardener: Gardener) -> Bool {
+  @plants.size >= before.plants.size and every at, plant in before.plants {
+    if plant.belongs_to(gardener.other()) {
+      @plants[at].place == plant.place and @plants[at].placed_by == plant.placed_by
+    }
+  }
+}
+
 // It has the plants that it had before, and any others are wild.
 pub spec fn Plot.follows(self, before: Plot) -> Bool {
   @plants.size >= before.plants.size and every at, plant in @plants {
@@ -111,7 +132,7 @@ pub fn Plot.sow(edit self, gardener: Gardener, id: PlantId) {
 
   claim @plants.size == (old @plants).size + 1 and @plants[@plants.size - 1].id == id
 
-  // Other plants can only be moved, and never one that the other person sowed.
+  // Other plants can only be moved, and never one of the other person's.
   claim every at, plant in old @plants {
     identical(@plants[at], Occupant {
       ..plant,
@@ -121,10 +142,19 @@ pub fn Plot.sow(edit self, gardener: Gardener, id: PlantId) {
   }
 
   claim every at, plant in old @plants {
-    if plant.place != :bed(id.bed) or (plant.id.origin is :sown(sower, _) and sower != gardener) {
-      @plants[at].place == plant.place
+    if plant.place != :bed(id.bed) or plant.belongs_to(gardener.other()) {
+      @plants[at] == plant
+    } else {
+      @plants[at].placed_by is none
     }
   }
+
+  // It pots a plant only if no bed is free, and leaves none free that wasn't.
+  claim every at, plant in @plants {
+    if plant.place is :pot(_) and (old @plants).get(at) != plant { (old self).is_full() }
+  }
+
+  claim if (old self).is_full() { @is_full() }
 
   var place: Place = :bed(id.bed)
   if @find_in(id.bed) is some(at) {
@@ -170,6 +200,49 @@ pub fn Plot.pick(edit self, id: PlantId) -> Occupant? {
 
 // Late news may have undone the plant or made it the other person's, and then nothing happens.
 pub fn Plot.move(edit self, gardener: Gardener, id: PlantId, to: Destination) {
+  // No plant is lost, doubled or set back.
+  claim @plants.size == (old @plants).size
+  claim every at, plant in old @plants {
+    identical(@plants[at], Occupant {
+      ..plant,
+      place: @plants[at].place,
+      placed_by: @plants[at].placed_by,
+    })
+  }
+
+  // The other person's plants stay as they are, and so do all that it names neither by name nor by
+  // bed.
+  claim every at, plant in old @plants {
+    is_named = is_same_plant(id, plant.id) or (to is :bed(bed) and plant.place == :bed(bed))
+    if plant.belongs_to(gardener.other()) or not is_named { @plants[at] == plant }
+  }
+
+  // Just the named plant becomes placed, by reaching a different bed. Any other change ends that.
+  claim every at, plant in old @plants {
+    if @plants[at].place == plant.place {
+      @plants[at].placed_by == plant.placed_by
+    } else if is_same_plant(id, plant.id) and @plants[at].place is :bed(_) {
+      to is :bed(_) and @plants[at].placed_by == gardener
+    } else {
+      @plants[at].placed_by is none
+    }
+  }
+
+  // If nothing of the other person's is in the way, the plant goes where it was sent.
+  claim every at, plant in old @plants {
+    if is_same_plant(id, plant.id) and not plant.belongs_to(gardener.other()) {
+      match to {
+        :bed(bed) => @plants[at].place == :bed(bed)
+          or (old @plants).any(
+            other => other.place == :bed(bed) and other.belongs_to(gardener.other())
+          )
+        :pot => @plants[at].place is :pot(_)
+      }
+    }
+  }
+
+  claim if to is :bed(_) and (old self).pots_only_when_full() { @pots_only_when_full() }
+
   at = @find(id) else return
   if not @plants[at].gives_way_to(gardener) { return }
 
@@ -245,15 +318,16 @@ pub fn Plot.add_wild(
   claim @plants.size == (old @plants).size + 1
   claim every at, plant in old @plants { @plants[at] == plant }
 
+  claim if @plants[@plants.size - 1].place is :pot(_) { (old self).is_full() }
   claim @plants[@plants.size - 1].id == result and @plants[@plants.size - 1].growth == Growth.new()
   claim every gardener: Gardener {
     @plants[@plants.size - 1].started_by.has(gardener)
       == credits.any(credit => credit.gardener == gardener)
   }
 
+  origin = @next_origin(mother, seed.color)
   place = @spare_place(near)
   if place is :pot(_) { @pots.fill_lowest() }
-  origin = @next_origin(mother, seed.color)
   id = PlantId { day, origin, bed: if place is :bed(bed) { bed } else { near }, seed }
   started_by = Gardener.all.filter(gardener => credits.any(credit => credit.gardener == gardener))
   @plants.push(Occupant { id, place, growth: Growth.new(), started_by })

@@ -10,7 +10,12 @@ pub spec fn Pots.is_in_use(self, number: Int) -> Bool {
   0 <= number < @used and not @emptied.has(number)
 }
 
-pub fn Pots.lowest_empty(self) -> Int { @emptied.min() else @used }
+pub fn Pots.lowest_empty(self) -> Int {
+  claim result >= 0 and not @is_in_use(result)
+  claim every number in 0..result { @is_in_use(number) }
+
+  @emptied.min() else @used
+}
 
 pub fn Pots.fill_lowest(edit self) {
   lowest = @lowest_empty()

@@ -6,8 +6,8 @@ import ./growth { damp_nights }
 import ./night { is_birth, is_night, pass_night }
 import ./plot { Occupant, Plot }
 import ./thanks {
-  cared_for, has_true_lineage, involves, is_sower, may_water, nights_owed, surely_waters,
-  was_picked, was_sown,
+  cared_for, has_offspring, has_true_lineage, involves, is_sower, may_water, nights_owed,
+  surely_waters, was_any_potted, was_moved, was_picked, was_sown,
 }
 
 part fairness
@@ -29,7 +29,8 @@ pub fn replay(actions: [Action], today: Day) -> History {
   }
 
   claim result.credits_starts_fairly(today) and result.credits_water_fairly(actions)
-  claim result.names_plants_truly(actions)
+  claim result.names_plants_truly(actions) and result.credits_moves_fairly(actions, today)
+  claim result.plot.pots_only_when_full() or was_any_potted(actions, today)
 
   var history = History { plot: Plot.new(), events: [] }, day: Day = 0
   spec var done = 0
@@ -38,7 +39,14 @@ pub fn replay(actions: [Action], today: Day) -> History {
       plant.id.origin is :wild(_) or (plant.id.day <= today and was_sown(actions[..at], plant.id))
     }
 
+    invariant every earlier in actions[..at] {
+      if earlier.day <= today and earlier.deed is :plant(bed, seed) {
+        history.plot.holds(earlier.sown(bed, seed))
+      }
+    }
+
     invariant done <= at and (done == at or actions[done].day > today)
+    invariant history.plot.pots_only_when_full() or was_any_potted(actions, today)
 
     // The diary's claims come from this, which each night and each action keeps true.
     invariant history.is_fair(actions, done, day)
@@ -59,6 +67,13 @@ fn History.apply(edit self, action: Action, actions: ProofOnly<[Action]>, done: 
   proved require actions.strictly_sorted(comes_before) and actions.get(done) == action
   proved require if action.deed is :plant(bed, seed) { not @plot.holds(action.sown(bed, seed)) }
   proved require @is_fair(actions, done, action.day)
+
+  // Nothing that a gardener does moves a plant while it's the other person's.
+  claim @plot.respects(old @plot, action.gardener)
+
+  claim if (old @plot).pots_only_when_full() and action.deed is not :move(_, :pot) {
+    @plot.pots_only_when_full()
+  }
 
   claim @is_fair(actions, done + 1, action.day)
   claim every plant in old @plot.plants { @plot.holds(plant.id) }
@@ -89,10 +104,12 @@ fn History.pass_nights(
   proved require from <= to and is_quiet(actions, done, from, to) and @is_fair(actions, done, from)
 
   claim @plot.follows(old @plot) and @is_fair(actions, done, to)
+  claim if (old @plot).pots_only_when_full() { @plot.pots_only_when_full() }
 
   for evening in Int(from)..min(Int(to), Int(from) + damp_nights) {
     invariant @is_fair(actions, done, Day(evening))
     invariant @is_dry_within(from + damp_nights - evening)
+    invariant if (old @plot).pots_only_when_full() { @plot.pots_only_when_full() }
 
     spec before = self
     pass_night(edit @plot, edit @events, Day(evening + 1))

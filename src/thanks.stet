@@ -65,6 +65,20 @@ pub spec fn was_picked(actions: [Action], picker: Gardener, id: PlantId, day: In
   }
 }
 
+// By that day, they had moved this very plant to a bed.
+pub spec fn was_moved(actions: [Action], mover: Gardener, id: PlantId, day: Int) -> Bool {
+  any action in actions {
+    action.day <= day
+      and action.gardener == mover
+      and action.deed is :move(named, :bed(_))
+      and is_same_plant(named, id)
+  }
+}
+
+pub spec fn has_offspring(happening: Happening) -> Bool {
+  happening is :spread(_, _) | :crossed(_, _, _)
+}
+
 pub spec fn was_any_potted(actions: [Action], today: Int) -> Bool {
   any action in actions { action.day <= today and action.deed is :move(_, :pot) }
 }
