@@ -1,7 +1,7 @@
 # Notes
 
 ## Open questions
-None.
+- Should watering a row also reach a plant that late news puts in that row? For now it doesn't, since the gardener never chose that plant (rule 7). So after the mail, a watered row may hold a dry plant.
 
 ## Rules that must always hold
 1. When we have received the same actions, our gardens are exactly alike, whatever order they came in.
@@ -13,6 +13,8 @@ None.
 7. My watering, picking or moving never goes to another plant than the one that I chose.
 8. Nothing that I do ever moves a plant while it's the other person's, however late our mail is.
 9. A move never loses, doubles or sets back a plant.
+10. When I water a row, every plant in it is damp at once.
+11. Watering a row is one action, however many plants it has, and a refused one changes nothing.
 
 ## Other rules
 - Within a day, an action comes after those that its gardener had already seen. On a tie, the child's comes first.
@@ -31,6 +33,8 @@ None.
 - If late news makes the plant the other person's by then, its move does nothing. If it puts a plant of theirs in the bed, the moved plant goes to the free bed nearest that one, counting its own as free. With none, it stays in its pot.
 - A planting treats a wild plant that the other person placed as it treats their plantings.
 - Only a move brings a plant back from a pot, or sends one there while a bed is free.
+- Watering a row chooses the plants that the gardener's own garden shows in it at that moment, whoever's they are, and gives each an ordinary watering. A potted plant is in no row. The water stays with those plants, and reaches no other, whatever moves or late news follow.
+- Watering a row is refused for the first of these that holds: today's garden shows no plant in it; the day's last turn is used. A row outside the garden is rejected, as a bed is.
 - Watering, picking and moving follow a plant that late news shifts, or brings up on another day. A wild plant is known by its lineage, as in "the second orange seedling of that tulip". If it hasn't come up by then, they do nothing to the garden.
 - Late news may undo a wild plant, even a tended or moved one. A pick that it leaves without a flower stays in the basket, but not in the diary.
 - The diary lists openings, runners, crosses and the reader's own picks. One is listed if the other person planted a plant that's involved, helped it come up wild, or was its only source of water on a night that it grew toward that.
