@@ -4,7 +4,7 @@
 must only panic explicitly
 
 import ./src/action { Action, Day, Deed, Gardener, PlantId, Turn, comes_before }
-import ./src/bed { Bed, Destination, Place }
+import ./src/bed { Bed, Destination, Place, Row }
 import ./src/diary { Credit, Entry, Event }
 import ./src/growth { Stage }
 import ./src/log { ActionLog }
@@ -24,7 +24,7 @@ pub data Plant { id: PlantId, place: Place, stage: Stage, is_damp: Bool, owner: 
 pub data Flower { day: Day, turn: Turn, plant: PlantId }
 
 // Why a gardener can't do something. Nothing is recorded then.
-pub type Refusal = no_such_plant | not_open | no_turns_left | others_plant | others_bed
+pub type Refusal = no_such_plant | not_open | no_turns_left | others_plant | others_bed | empty_row
 
 Refusal is Shown {
   fn text(self) -> Text {
@@ -34,6 +34,7 @@ Refusal is Shown {
       :no_turns_left => "that day's last turn has been used"
       :others_plant => "that plant is the other person's"
       :others_bed => "that bed holds a plant of the other person's"
+      :empty_row => "that row has no plant in it"
     }
   }
 }
@@ -109,6 +110,14 @@ export fn Garden.water(edit self, gardener: Gardener, today: Day, id: PlantId) -
 
   _ = look_up(@plants(today), id)
   @record(gardener, today, :water(id))
+}
+
+// Waters all of today's plants in a row, and returns the one action to send to the other device.
+export fn Garden.water_row(edit self, gardener: Gardener, today: Day, row: Row) -> Action
+    fails Refusal {
+  in_row = @plants(today).filter(plant => plant.place is :bed(bed) and bed.row == row)
+  if in_row.is_empty() { fail :empty_row }
+  @record(gardener, today, :water_row(in_row.map(plant => plant.id)))
 }
 
 // Picks a flower that's open today, and returns the action to send to the other device.

@@ -48,6 +48,7 @@ pub type Deed =
   | water(PlantId)
   | pick(PlantId)
   | move(plant: PlantId, to: Destination)
+  | water_row(List<PlantId>)  // The plants that its gardener saw in the row.
 
 // One thing that a gardener did. Two actions are duplicates only if all of their fields are equal.
 pub data Action { day: Day, turn: Turn, gardener: Gardener, deed: Deed }
@@ -65,16 +66,17 @@ type PlantKey = (Int, Bool, SpotKey, LineageKey)
 
 // A key has every field, since a device that's restored from a backup may use a turn again, and a
 // tie would then be settled by which action arrived first.
-fn Action.key(self) -> (Int, Int, Int, (Int, Int, Int), PlantKey) {
-  (rank, plant) = match @deed {
-    :plant(bed, seed) => ((0, 0, 0), @sown(bed, seed).key())
-    :water(id) => ((1, 0, 0), id.key())
-    :pick(id) => ((2, 0, 0), id.key())
-    :move(id, :bed(bed)) => ((3, Int(bed.row), Int(bed.column)), id.key())
-    :move(id, :pot) => ((4, 0, 0), id.key())
+fn Action.key(self) -> (Int, Int, Int, (Int, Int, Int), List<PlantKey>) {
+  (rank, plants): ((Int, Int, Int), List<PlantKey>) = match @deed {
+    :plant(bed, seed) => ((0, 0, 0), [@sown(bed, seed).key()])
+    :water(id) => ((1, 0, 0), [id.key()])
+    :pick(id) => ((2, 0, 0), [id.key()])
+    :move(id, :bed(bed)) => ((3, Int(bed.row), Int(bed.column)), [id.key()])
+    :move(id, :pot) => ((4, 0, 0), [id.key()])
+    :water_row(ids) => ((5, 0, 0), ids.map(id => id.key()))
   }
 
-  (@day, @turn, Int(@gardener), rank, plant)
+  (@day, @turn, Int(@gardener), rank, plants)
 }
 
 fn PlantId.key(self) -> PlantKey {

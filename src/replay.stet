@@ -85,6 +85,7 @@ fn History.apply(edit self, action: Action, actions: ProofOnly<[Action]>, done: 
   match action.deed {
     :plant(bed, seed) => @plot.sow(action.gardener, action.sown(bed, seed))
     :water(id) => @plot.water(action.gardener, id)
+    :water_row(ids) => for id in ids { @plot.water(action.gardener, id) }
     :move(id, to) => @plot.move(action.gardener, id, to)
     :pick(id) => if @plot.pick(id) is some(plant) {
       happening: Happening = :picked(action.gardener, plant.id)

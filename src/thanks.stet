@@ -86,6 +86,7 @@ pub spec fn was_any_potted(actions: [Action], today: Int) -> Bool {
 pub spec fn may_water(action: Action, id: PlantId) -> Bool {
   match action.deed {
     :water(named) => is_same_plant(named, id)
+    :water_row(chosen) => chosen.any(named => is_same_plant(named, id))
     :plant(_, _) => sows(action, id)
     :pick(_) | :move(_, _) => false
   }

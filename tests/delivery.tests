@@ -1,5 +1,5 @@
 import random
-import ../src/action { Action }
+import ../src/action { Action, Deed }
 import ../src/bed { Destination }
 import ./helpers { bed_at, garden_of, red_tulip, yellow_daisy }
 
@@ -33,6 +33,23 @@ test "moves that differ only in where they go are all kept, in one order" {
   places: List<Destination> = [:bed(bed_at(0, 0)), :bed(bed_at(1, 0)), :bed(bed_at(0, 1)), :pot]
   moves = places.map(to => Action { ..planting, deed: :move(tulip, to) })
   expect garden_of(moves).actions() == moves and garden_of(moves.reversed()).actions() == moves
+}
+
+test "waterings of a row that differ only in their plants are all kept, in one order" {
+  planting = Action { day: 1, turn: 0, gardener: :child, deed: :plant(bed_at(0, 0), red_tulip) }
+  (left, right) = (planting.sown(bed_at(0, 0), red_tulip), planting.sown(bed_at(1, 0), red_tulip))
+  deeds: List<Deed> = [
+    :water(left),
+    :water_row([]),
+    :water_row([left]),
+    :water_row([left, left]),
+    :water_row([left, right]),
+    :water_row([right, left]),
+  ]
+
+  actions = deeds.map(deed => Action { ..planting, deed })
+  expect garden_of(actions).actions() == actions
+  expect garden_of(actions.reversed() + actions).actions() == actions
 }
 
 type FewDays = u32 where it < 12

@@ -151,6 +151,9 @@ fn Model.act(edit self, action: Action) {
       @plants.push(Specimen { id, place, waterings: [(gardener, day)] })
     }
     :water(id) => if @meant_by(id) is some(at) { @plants[at].waterings.push((gardener, day)) }
+    :water_row(ids) => for at in ids.filter_map(id => @meant_by(id)) {
+      @plants[at].waterings.push((gardener, day))
+    }
     :move(id, to) => if @meant_by(id) is some(at) { @carry(gardener, at, to) }
     :pick(id) => if @meant_by(id) is some(at) and @plants[at].is_open {
       @plants[at].is_open = false

@@ -35,6 +35,7 @@ test "a refusal says why" {
   expect "{Refusal.no_turns_left}" == "that day's last turn has been used"
   expect "{Refusal.others_plant}" == "that plant is the other person's"
   expect "{Refusal.others_bed}" == "that bed holds a plant of the other person's"
+  expect "{Refusal.empty_row}" == "that row has no plant in it"
 }
 
 test "when both pick the same flower, both keep it" {

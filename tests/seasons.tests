@@ -170,11 +170,17 @@ test "so are those of a crowded garden, with wrong clocks and care for plants th
   expect_plain_rules(garden, garden.actions().last()?.day else 0)
 }
 
-// Planting counts as watering, and a wild plant may have been seen with another day or bed.
+// A wild plant may have been seen with another day or bed.
+fn could_mean(id: PlantId, plant: PlantId) -> Bool {
+  id == plant or (id.origin is :wild(_) and id.origin == plant.origin)
+}
+
+// Planting counts as watering.
 fn could_have_watered(action: Action, plant: PlantId) -> Bool {
   match action.deed {
     :plant(bed, seed) => action.sown(bed, seed) == plant
-    :water(id) => id == plant or (id.origin is :wild(_) and id.origin == plant.origin)
+    :water(id) => could_mean(id, plant)
+    :water_row(ids) => ids.any(id => could_mean(id, plant))
     :pick(_) | :move(_, _) => false
   }
 }
@@ -206,7 +212,7 @@ fn is_earned(care: Care, entry: Entry, done: [Action], diary: [Entry]) -> Bool {
     :moved(plant) => done.any(
       action => action.gardener == entry.helper
         and action.deed is :move(id, :bed(_))
-        and (id == plant or (id.origin is :wild(_) and id.origin == plant.origin))
+        and could_mean(id, plant)
     )
     :brought_about(plant) => diary.any(
       birth => birth.happening is :spread(_, young) | :crossed(_, _, young) and young == plant
