@@ -3,7 +3,7 @@ import ../src/action { Action, Day, PlantId }
 import ../src/seed { Seed }
 import ./helpers {
   bed_at, blue_vine, exchange, garden_of, in_bed, look_at, move_to, places, red_tulip, sow,
-  wild_plants, yellow_daisy,
+  vine_and_runner, wild_plants, yellow_daisy,
 }
 
 const month: List<Day> = List.filled_by(31, day => Day(day))
@@ -96,4 +96,41 @@ test "a row is refused for being empty before it's refused for the turn" {
 
   watering = garden.water_row(:child, 1, 0)
   expect garden.actions() == [planting, watering]
+}
+
+test "a row's water follows a plant that late news shifts out, and misses one that it puts in" {
+  var home = Garden.new(), away = Garden.new()
+  daisy = sow(edit home, :child, 0, bed_at(2, 1), yellow_daisy)
+  tulip = sow(edit away, :parent, 1, bed_at(2, 1), red_tulip)
+  _ = away.water_row(:parent, 5, 1)
+  exchange(edit home, edit away)
+
+  expect places(home, 5) == [in_bed(2, 1), in_bed(2, 0)]
+  expect damp_days(home, tulip) == [1, 2, 3, 5, 6, 7]
+  expect damp_days(home, daisy) == [0, 1, 2]
+  expect home.diary(:child, 30).map(entry => entry.happening) == [:opened(tulip)]
+}
+
+test "a row's water reaches a plant that the other person had already potted" {
+  var home = Garden.new()
+  tulip = sow(edit home, :child, 0, bed_at(0, 0), red_tulip)
+  var away = garden_of(home.actions())
+  _ = home.move_plant(:child, 1, tulip, :pot)
+  home.receive([away.water_row(:parent, 4, 0)])
+  expect damp_days(home, tulip) == [0, 1, 2, 4, 5, 6]
+}
+
+test "a row's water follows a shifted runner, and reaches the rest if late news undoes that" {
+  var home = Garden.new(), away = Garden.new()
+  _ = vine_and_runner(edit home, :child, bed_at(0, 0))
+  _ = sow(edit home, :child, 6, bed_at(5, 0), yellow_daisy)
+  _ = home.water_row(:child, 10, 0)
+
+  home.receive([away.plant(:parent, 1, bed_at(1, 0), red_tulip)])
+  expect home.plants(10).filter(plant => plant.is_damp).map(plant => plant.place)
+    == [in_bed(0, 0), in_bed(0, 1), in_bed(5, 0)]
+
+  home.receive([away.plant(:parent, 1, bed_at(0, 1), red_tulip)])
+  expect home.plants(10).filter(plant => plant.is_damp).map(plant => plant.place)
+    == [in_bed(0, 0), in_bed(5, 0)]
 }

@@ -4,7 +4,7 @@
 import random
 import ../garden { Flower, Garden, Plant }
 import ../src/action { Action, Day, Deed, Gardener, PlantId }
-import ../src/bed { Destination, all_beds }
+import ../src/bed { Destination, Row, all_beds, rows }
 import ../src/diary { Care, Entry }
 import ../src/seed { Color, Seed, Species }
 import ./helpers { born_of, exchange, garden_of }
@@ -57,6 +57,21 @@ fn try_move(edit garden: Garden, edit rng: random.Rng, gardener: Gardener, day: 
   action
 }
 
+// Tries to water any row. Its own phone refuses, or else shows it damp and nothing else changed.
+fn try_row(edit garden: Garden, edit rng: random.Rng, gardener: Gardener, day: Day) -> Action? {
+  (before, row) = (garden.plants(day), Row(rng.below(rows)))
+  in_row = before.filter(plant => plant.place is :bed(bed) and bed.row == row)
+  if in_row.is_empty() {
+    expect garden.water_row(gardener, day, row) fails :empty_row
+    return none
+  }
+
+  action = garden.water_row(gardener, day, row)
+  expect garden.plants(day)
+    == before.map(plant => Plant { ..plant, is_damp: plant.is_damp or in_row.has(plant) })
+  action
+}
+
 fn without_place(plant: Plant) -> Plant { Plant { ..plant, place: :pot(0), owner: none } }
 
 fn flowers_picked(done: [Action], gardener: Gardener) -> List<Flower> {
@@ -70,7 +85,7 @@ fn flowers_picked(done: [Action], gardener: Gardener) -> List<Flower> {
   flowers
 }
 
-fn play(seed: u32, has_moves: Bool) -> Season {
+fn play(seed: u32, has_moves: Bool, has_rows: Bool = false) -> Season {
   var rng = random.new(seed), gardens = [Garden.new(), Garden.new()], done = List<Action>()
   for day in 0..=last_day {
     for gardener in Gardener.all {
@@ -84,6 +99,10 @@ fn play(seed: u32, has_moves: Bool) -> Season {
 
       for _ in 0..3 { done.push(take_turn(edit garden, edit rng, gardener, day)) }
       if has_moves and try_move(edit garden, edit rng, gardener, day) is some(action) {
+        done.push(action)
+      }
+
+      if has_rows and try_row(edit garden, edit rng, gardener, day) is some(action) {
         done.push(action)
       }
     }
@@ -114,6 +133,10 @@ test "both gardens end up alike, with every planting and every picked flower" {
 
 test "a season's plants and diaries are those of the plain rules, on every day" {
   expect_plain_rules(play(u32(each(0..25)), each(false, true)).gardens[0], last_day)
+}
+
+test "a season with watered rows follows the plain rules too" {
+  expect_plain_rules(play(u32(each(0..25)), true, has_rows: true).gardens[0], last_day)
 }
 
 test "once all the mail is in, nobody's action has shifted or taken a plant of the other's" {
@@ -168,6 +191,23 @@ fn any_action(edit rng: random.Rng, day: Day, deed: Deed) -> Action {
 test "so are those of a crowded garden, with wrong clocks and care for plants that never were" {
   garden = unruly_garden(u32(each(0..25)), each(false, true))
   expect_plain_rules(garden, garden.actions().last()?.day else 0)
+}
+
+test "watering a row on any date does just what watering each of its plants does" {
+  seed = u32(each(0..25))
+  var by_row = unruly_garden(seed, true), rng = random.new(seed)
+  var by_plant = garden_of(by_row.actions())
+  for _ in 0..20 {
+    (gardener, day) = (any_of(edit rng, Gardener.all), Day(rng.below(last_day)))
+    action = try_row(edit by_row, edit rng, gardener, day) else continue
+    :water_row(ids) = action.deed else panic("it recorded another deed")
+    for id in ids { _ = by_plant.water(gardener, day, id) }
+
+    expect by_row.plants(last_day) == by_plant.plants(last_day)
+    for reader in Gardener.all {
+      expect by_row.diary(reader, last_day) == by_plant.diary(reader, last_day)
+    }
+  }
 }
 
 // A wild plant may have been seen with another day or bed.
