@@ -61,12 +61,29 @@ impl Phone {
 
     /// Waters whatever is dry, and picks from the newest plant that's open.
     fn visit(&mut self, today: u32) -> Outcome {
+        if self.owner == Parent {
+            self.water_dry_rows(today)?;
+        }
+
         let plants = self.garden.plants(today)?;
         for plant in plants.iter().filter(|plant| !plant.is_damp) {
             self.outbox.push(self.garden.water(self.owner, today, &plant.id)?);
         }
         if let Some(plant) = plants.iter().rfind(|plant| plant.stage == Stage::Open) {
             self.outbox.push(self.garden.pick(self.owner, today, &plant.id)?);
+        }
+        Ok(())
+    }
+
+    fn water_dry_rows(&mut self, today: u32) -> Outcome {
+        let plants = self.garden.plants(today)?;
+        for row in 0..ROWS {
+            let is_in_row =
+                |plant: &Plant| matches!(plant.place, Place::Bed(bed) if bed.row == row);
+            if plants.iter().any(|plant| is_in_row(plant) && !plant.is_damp) {
+                self.outbox.push(self.garden.water_row(self.owner, today, row)?);
+                println!("\nDay {today}: {:?} waters row {row}.", self.owner);
+            }
         }
         Ok(())
     }

@@ -123,6 +123,39 @@ fn a_move_to_a_bed_outside_the_garden_is_rejected_as_a_planting_is() -> Outcome 
     Ok(())
 }
 
+#[test]
+fn a_full_garden_is_watered_by_four_actions() -> Outcome {
+    let (mut home, mut away) = (Garden::new()?, Garden::new()?);
+    for at in 0..24 {
+        home.plant(Child, 0, &Bed { column: at % 6, row: at / 6 }, &RED_TULIP)?;
+    }
+    away.receive(&home.actions()?)?;
+
+    for row in 0..4 {
+        home.receive(&[away.water_row(Parent, 3, row)?])?;
+        assert!(home.plants(3)?.iter().all(|plant| plant.is_damp == (plant.id.bed.row <= row)));
+    }
+    assert_eq!(home.actions()?.len(), 24 + 4);
+    assert_eq!(home.actions()?, away.actions()?);
+    Ok(())
+}
+
+#[test]
+fn an_empty_row_is_refused_and_one_outside_the_garden_is_rejected_as_a_bed_is() -> Outcome {
+    let mut garden = Garden::new()?;
+    let first = garden.plant(Child, 0, &CORNER, &RED_TULIP)?;
+    let empty = garden.water_row(Child, 4, 3);
+    assert!(matches!(empty, Err(stet::Error::Failed(Refusal::EmptyRow))));
+
+    for row in [-1, 4, i64::MAX] {
+        let for_bed = garden.plant(Child, 4, &Bed { column: 0, row }, &RED_TULIP).unwrap_err();
+        let for_row = garden.water_row(Child, 4, row).unwrap_err();
+        assert_eq!(discriminant(&for_row), discriminant(&for_bed));
+    }
+    assert_eq!(garden.actions()?, [first]);
+    Ok(())
+}
+
 /// Each gardener plants a tulip every day, waters it for eight days and then picks it.
 #[test]
 fn three_busy_years_arrive_backward() -> Outcome {
