@@ -57,7 +57,8 @@ pub data Action { day: Day, turn: Turn, gardener: Gardener, deed: Deed }
 pub fn comes_before(a: Action, b: Action) -> Bool {
   // A whole key is slow to build, and is seldom needed.
   if (a.day, a.turn) != (b.day, b.turn) { return (a.day, a.turn) < (b.day, b.turn) }
-  a.key() < b.key()
+  if a.gardener != b.gardener { return a.gardener == :child }
+  a != b and a.key() < b.key()
 }
 
 type SpotKey = (Int, Int, Int, Int)
