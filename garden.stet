@@ -11,8 +11,8 @@ import ./src/log { ActionLog }
 import ./src/replay { helped_up, replay }
 import ./src/seed { Seed }
 import ./src/thanks {
-  cared_for, gave_rise_to, has_offspring, has_true_lineage, involves, is_sower, nights_owed,
-  was_any_potted, was_moved, was_picked, was_sown,
+  cared_for, gave_rise_to, has_offspring, has_true_lineage, involves, is_sower, may_water,
+  nights_owed, surely_waters, was_any_potted, was_moved, was_picked, was_sown,
 }
 
 part laws
@@ -115,6 +115,31 @@ export fn Garden.water(edit self, gardener: Gardener, today: Day, id: PlantId) -
 // Waters all of today's plants in a row, and returns the one action to send to the other device.
 export fn Garden.water_row(edit self, gardener: Gardener, today: Day, row: Row) -> Action
     fails Refusal {
+  spec chosen =
+    (old self).plants(today).filter(plant => plant.place is :bed(bed) and bed.row == row)
+
+  // It's refused for the first of these reasons that holds. Otherwise it adds one action, which is
+  // for the plants that were shown in the row and no others.
+  claim if chosen.is_empty() {
+    fails :empty_row
+  } else if (old self).is_out_of_turns(today) {
+    fails :no_turns_left
+  } else {
+    succeeds
+      and result.deed is :water_row(ids)
+      and ids == chosen.map(plant => plant.id)
+      and is_recorded(old self, self, result, gardener, today, result.deed)
+  }
+
+  // None of them is then shown as dry.
+  claim if succeeds {
+    every plant in @plants(today) {
+      if chosen.any(was => was.id == plant.id) { plant.is_damp }
+    }
+  }
+
+  claim if fails { identical(self, old self) }
+
   in_row = @plants(today).filter(plant => plant.place is :bed(bed) and bed.row == row)
   if in_row.is_empty() { fail :empty_row }
   @record(gardener, today, :water_row(in_row.map(plant => plant.id)))
@@ -220,6 +245,22 @@ export fn Garden.plants(self, today: Day) -> List<Plant> {
     match plant.id.origin {
       :sown(sower, _) => plant.owner == sower
       :wild(_) => if plant.owner is some(owner) { was_moved(@log.actions, owner, plant.id, today) }
+    }
+  }
+
+  // Water keeps a plant damp for 3 nights.
+  claim every plant in result {
+    every action in @log.actions {
+      if surely_waters(action, plant.id) and action.day <= today < action.day + 3 { plant.is_damp }
+    }
+  }
+
+  // No plant is damp from water that was meant for another, however late the mail was.
+  claim every plant in result {
+    if plant.is_damp {
+      any action in @log.actions {
+        may_water(action, plant.id) and action.day <= today < action.day + 3
+      }
     }
   }
 

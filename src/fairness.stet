@@ -100,6 +100,21 @@ spec fn History.counts_water(self, actions: [Action], done: Int, today: Int) -> 
   }
 }
 
+// A plant is damp for 3 nights from each watering of it, and at no other time.
+pub spec fn History.is_damp_as_watered(self, actions: [Action], today: Int) -> Bool {
+  every plant in @plot.plants {
+    if plant.growth.is_damp() {
+      any action in actions {
+        may_water(action, plant.id) and action.day <= today < action.day + 3
+      }
+    } else {
+      not any action in actions {
+        surely_waters(action, plant.id) and action.day <= today < action.day + 3
+      }
+    }
+  }
+}
+
 pub spec fn History.credits_water_fairly(self, actions: [Action]) -> Bool {
   every event in @events {
     every credit in event.credits {

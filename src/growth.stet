@@ -49,6 +49,14 @@ pub spec fn Growth.is_night_after(self, evening: Growth) -> Bool {
   }
 }
 
+// This gardener's water is full, and nothing else has changed.
+pub spec fn Growth.is_watering_of(self, before: Growth, gardener: Gardener) -> Bool {
+  self == match gardener {
+    :child => Growth { ..before, childs_water: damp_nights }
+    :parent => Growth { ..before, parents_water: damp_nights }
+  }
+}
+
 pub spec fn Growth.suits(self, species: Species) -> Bool {
   @nights.size < species.nights_to_flower and @flower_nights.size <= species.nights_to_flower
 }

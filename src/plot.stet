@@ -126,6 +126,18 @@ pub spec fn Plot.follows(self, before: Plot) -> Bool {
   }
 }
 
+// Each plant that's named has been watered, and nothing else has changed.
+pub spec fn Plot.is_watering_of(self, before: Plot, gardener: Gardener, ids: [PlantId]) -> Bool {
+  @plants.size == before.plants.size and every at, plant in before.plants {
+    if ids.any(id => is_same_plant(id, plant.id)) {
+      @plants[at] == Occupant { ..plant, growth: @plants[at].growth }
+        and @plants[at].growth.is_watering_of(plant.growth, gardener)
+    } else {
+      @plants[at] == plant
+    }
+  }
+}
+
 // Adds a gardener's planting, and waters it in. If its bed is taken, one of the two plants moves.
 pub fn Plot.sow(edit self, gardener: Gardener, id: PlantId) {
   proved require is_sower(gardener, id) and not @holds(id)
@@ -180,6 +192,16 @@ pub fn Plot.water(edit self, gardener: Gardener, id: PlantId) {
 
   // The watering may have arrived ahead of the planting. It counts once that comes.
   if @find(id) is some(at) { @plants[at].growth.water(gardener) }
+}
+
+pub fn Plot.water_each(edit self, gardener: Gardener, ids: [PlantId]) {
+  claim @is_watering_of(old self, gardener, ids)
+
+  for done, id in ids {
+    invariant @is_watering_of(old self, gardener, ids[..done])
+
+    @water(gardener, id)
+  }
 }
 
 // Returns the plant whose flower was cut. Late news may leave none to cut, but the picker keeps

@@ -30,6 +30,8 @@ pub fn replay(actions: [Action], today: Day) -> History {
 
   claim result.credits_starts_fairly(today) and result.credits_water_fairly(actions)
   claim result.names_plants_truly(actions) and result.credits_moves_fairly(actions, today)
+  claim result.is_damp_as_watered(actions, today)
+  claim every plant in result.plot.plants { plant.id.day <= today }
   claim result.plot.pots_only_when_full() or was_any_potted(actions, today)
 
   var history = History { plot: Plot.new(), events: [] }, day: Day = 0
@@ -85,7 +87,7 @@ fn History.apply(edit self, action: Action, actions: ProofOnly<[Action]>, done: 
   match action.deed {
     :plant(bed, seed) => @plot.sow(action.gardener, action.sown(bed, seed))
     :water(id) => @plot.water(action.gardener, id)
-    :water_row(ids) => for id in ids { @plot.water(action.gardener, id) }
+    :water_row(ids) => @plot.water_each(action.gardener, ids)
     :move(id, to) => @plot.move(action.gardener, id, to)
     :pick(id) => if @plot.pick(id) is some(plant) {
       happening: Happening = :picked(action.gardener, plant.id)
