@@ -179,3 +179,10 @@ proof fn dry_nights_are_fair(history: History, actions: [Action], done: Int, fro
     owed_only_grows(actions, :parent, plant.id, from, to)
   }
 }
+
+// The replay's claim can be proved without this, but only by a long search.
+proof fn counted_water_is_damp(history: History, actions: [Action], done: Int, today: Int) {
+  require history.counts_water(actions, done, today), is_quiet(actions, done, today, today + 1)
+
+  claim history.is_damp_as_watered(actions, today)
+}

@@ -61,6 +61,7 @@ pub fn replay(actions: [Action], today: Day) -> History {
   }
 
   history.pass_nights(day, today, proof_only(actions), proof_only(done))
+  proof counted_water_is_damp(history, actions, done, today)
   history
 }
 
