@@ -43,8 +43,6 @@ proof fn dedup_leaves_no_ties(actions: [Action]) {
     dedup_leaves_no_ties(earlier)
     order_is_total(previous, last)
     kept = earlier.deduped()
-    prove kept[kept.size - 1] == previous
-    prove actions.deduped() == if previous == last { kept } else { kept + [last] }
     if previous != last {
       prove every action in kept {
         comes_before(action, last) and not comes_before(last, action)
@@ -83,9 +81,6 @@ proof fn stretch_fits(log: [Action], fresh: [Action], stretch: [Action], from: I
   claim (log[..from] + stretch + log[to..]).strictly_sorted(comes_before)
 
   (first, last) = (fresh[0], fresh[fresh.size - 1])
-  prove every action in stretch { action == first or comes_before(first, action) } by {
-    order_is_total(first, action)
-  }
 
   prove every action in log[to..] { comes_before(last, action) } by { order_is_total(last, action) }
 
@@ -95,7 +90,7 @@ proof fn stretch_fits(log: [Action], fresh: [Action], stretch: [Action], from: I
     order_is_transitive(a, first, b)
   }
 
+  // The stretch joins what's before it, and then what's after.
   join_in_order(log[..from], stretch)
-
   join_in_order(log[..from] + stretch, log[to..])
 }

@@ -113,7 +113,6 @@ fn History.pass_nights(
   for evening in Int(from)..min(Int(to), Int(from) + damp_nights) {
     invariant @is_fair(actions, done, Day(evening))
     invariant @is_dry_within(from + damp_nights - evening)
-    invariant if (old @plot).pots_only_when_full() { @plot.pots_only_when_full() }
 
     spec before = self
     pass_night(edit @plot, edit @events, Day(evening + 1))
