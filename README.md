@@ -34,35 +34,38 @@ fn main() -> Result<(), Box<dyn std::error::Error>> {
 | Call | What it does |
 |-|-|
 | `plant`, `water`, `pick` | Records an action, and returns it for you to send. |
-| `move_plant(gardener, day, id, to)` | Does the same for a move to `Destination::Bed(bed)` or `Destination::Pot`. |
+| `water_row(gardener, day, row)` | Waters every plant that `plants(day)` shows in a row, from 0 to 3, with one action. An empty row is refused. |
+| `move_plant(gardener, day, id, to)` | Records and returns a move to `Destination::Bed(bed)` or `Destination::Pot`. |
 | `receive(actions)` | Takes in actions, in any order and with any repeats. |
 | `plants(day)` | Returns each plant on that day, with its bed or pot, its stage, whether it's damp and whose it is. |
 | `basket(gardener)` | Returns every flower that they've picked. |
 | `diary(reader, day)` | Returns what the other's care has made possible. Entries are data, and print in English. |
 | `actions()` | Returns all that you need to save. To load it, pass it to a new garden's `receive`. |
 
-A day is a `u32`, counted from any start that both phones agree on. Both need the same version of the library, so update both before either moves a plant. Saves from before moves load as they are. `receive` trusts its actions, so the app has to check who sent them. For serde's traits on `Action`, build with `--serde`.
+A day is a `u32`, counted from any start that both phones agree on. Both need the same version of the library, so update both before either moves a plant or waters a row. Older saves load as they are. `receive` trusts its actions, so the app has to check who sent them. For serde's traits on `Action`, build with `--serde`.
 
-Each call of `plants`, `diary`, `water`, `pick` or `move_plant` replays the whole history. That took up to 4 ms with 12,000 actions over a year, and 40 ms with 80,000 over three. So keep the result between frames.
+Each call of `plants`, `diary`, `water`, `water_row`, `pick` or `move_plant` replays the whole history. That took up to 4 ms with 12,000 actions over a year, and 40 ms with 80,000 over three. So keep the result between frames.
 
 ## How the garden grows
 - **Beds.** There are 6 by 4, and any number of pots. If you plant where the other person's plant stands, yours goes to the nearest free bed, or else to a pot. If it's your own plant or nobody's, that moves instead, so a full garden can still change.
-- **Whose plant.** A planting is its sower's. A wild plant is nobody's until someone moves it to a different bed, and is then theirs until it changes place in any other way.
+- **Whose plant.** A planting is its sower's. A wild plant is nobody's until someone moves it to a different bed, and is then theirs until it changes place in any other way. So potting a wild plant makes it nobody's.
 - **Moves.** You can move your own plant or nobody's to a bed or a pot, and it keeps its name, growth, water and flower. If the bed's plant is yours or nobody's, the two swap. You can't move the other person's plant, or take its bed. A potted plant comes back only by a move.
 - **Water.** Planting or watering keeps a plant damp for 3 nights. It grows on damp nights, and otherwise waits. Nothing dies.
+- **Rows.** Watering a row gives ordinary water to each plant that you see in it, whoever's it is. A potted plant is in no row. Those plants keep the water if a move or late news takes them out of the row, and a plant that's put there gets none.
 - **Flowers.** A daisy opens after 4 damp nights, a tulip 5, a vine 6 and a sunflower 8. It stays open until it's picked, and can then grow another.
 - **Vines** send a runner to a free bed beside them every 6 damp nights. A picked vine flowers again with its next runner, which may be the next morning, or when that's due if it has no room for one.
 - **Crosses.** A flower that opens beside another open one seeds the nearest free bed. The seedling has its species, and a color from both: red and yellow make orange. With no bed free, it gets a pot if it's a kind that the garden doesn't have. Vines and potted plants don't cross.
 - **Late news** can shift a planting, turn a move aside or undo it, and change or undo runners, seedlings and diary entries. Care, like a move, stays with the plant that it was for. A wild plant's `id` may get another day or bed, so use `id.origin` to follow it. Late news never takes from a basket. If both picked the same flower, both keep it.
-- **Earlier dates** are allowed, as after a flight west. So turning the clock back can pick a flower again, and each pick is kept.
+- **Earlier dates** are allowed, as after a flight west. So turning the clock back can pick a flower again, and each pick is kept. It can also take a wild plant before the other person placed it.
 
 ## What's proved
 **Actions and baskets**
 - Two gardens that have received the same actions are exactly alike, and receiving an action again changes nothing. `actions()` lists each once, by day and turn.
 - A basket has exactly the flowers of that gardener's known picks, each once, and no call forgets one.
-- When `plant`, `water`, `pick` or `move_plant` succeeds, it adds the action that was asked for and no other, with a turn after all that were known of its day. When it's refused, nothing changes.
+- When `plant`, `water`, `pick`, `water_row` or `move_plant` succeeds, it adds the action that was asked for and no other, with a turn after all that were known of its day. When it's refused, nothing changes.
 - The first three are refused only if the day's last turn has been used, or if `plants(today)` doesn't show the plant to water or the open flower to pick. In those cases they always are. So a planting is never refused for want of room.
 - A move is refused for the first of these that holds, and otherwise never: `plants(today)` doesn't show the plant, shows it as the other person's, or shows one of theirs in the bed, or the day's last turn has been used.
+- Watering a row is refused for the first of these that holds, and otherwise never: `plants(today)` shows no plant in it, or the day's last turn has been used. Its one action names just the plants that were shown there, and none of them is then shown as dry.
 
 **Plants**
 - Every planting is in the garden from its day on, exactly once, and every plant that isn't wild was really planted by then.
@@ -72,6 +75,7 @@ Each call of `plants`, `diary`, `water`, `pick` or `move_plant` replays the whol
 - A planting moves no plant but the one in its bed, and never one of the other person's. Which free bed or empty pot a plant goes to is only tested.
 - A move loses, doubles and sets back no plant, and touches none but the one that it names and the one in the bed that it names. The named plant goes where it was sent, unless it or that bed's plant is the other person's. Only the named plant becomes placed, and only by reaching a different bed.
 - Watering a plant or cutting its flower touches no other plant. A wild plant is matched by its lineage, which no other has. That the replay cuts a flower for each pick is only tested.
+- A plant is shown as damp on the day that it's planted, or watered once it's there, and on the next two. It's never damp without a planting or watering of that very plant, alone or in a row, on that day or the two before.
 - Any two seeds can be crossed without a panic. Which color comes of it is only tested.
 
 **The diary**
@@ -89,11 +93,12 @@ That last proof gives an upper limit, and src/thanks.stet defines it. It counts 
 - That the diary's counts are exact, that it leaves nothing out, and that the openings, runners and crosses in it happened. An empty diary would meet the proofs.
 - When plants open, spread and cross, and how a mother's offspring are numbered.
 - Where a move goes when late news turns it aside, that a swapped plant takes the other's old place, and that `plants` shows each move and each placed plant's owner.
-- Which reason a refused planting, watering or pick gives, and that a basket is oldest first.
+- That watering a row changes nothing else about today's plants, so that the row still holds just the ones that were watered, and that it earns the same thanks as watering each.
+- Which reason a refused `plant`, `water` or `pick` gives, and that a basket is oldest first.
 - That a save from before moves gives what it gave then.
 - That a long history loads quickly when it's passed in one call, whatever its order.
 - The diary's wording, and the Rust caller.
 
-tests/model.tests is a slow, plain version of the rules. The plants and both diaries have to equal its own on every day of 100 random games. Half have late, shuffled and repeated mail, and half have crowded beds, wrong clocks and care for plants that never were. Each kind is played both with and without moves. If you change a rule of growth, change it there too.
+tests/model.tests is a slow, plain version of the rules. The plants and both diaries have to equal its own on every day of 100 random games. Half have late, shuffled and repeated mail, and half have crowded beds, wrong clocks and care for plants that never were. Each kind is played both with and without moves. Another 25 games have late mail, moves and watered rows. If you change a rule of growth, change it there too.
 
-That a bed from the app is inside the garden is checked at run time, on each call.
+That a bed or a row from the app is inside the garden is checked at run time, on each call.

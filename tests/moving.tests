@@ -141,6 +141,15 @@ test "a runner that both move is the first mover's, and the other's planting goe
     and look_at(home, 10, runner).owner == :child
 }
 
+test "turning the clock back can take a wild plant before the other person placed it" {
+  var garden = Garden.new()
+  (_, runner) = vine_and_runner(edit garden, :child, bed_at(0, 0))
+  move_to(edit garden, :parent, 8, runner, bed_at(4, 2))
+  move_to(edit garden, :child, 7, runner, bed_at(0, 3))
+  taken = look_at(garden, 8, runner)
+  expect taken.place == in_bed(0, 3) and taken.owner == :child
+}
+
 test "a move follows a runner that late news shifts, and does nothing if that undoes it" {
   var home = Garden.new(), away = Garden.new()
   (_, runner) = vine_and_runner(edit away, :parent, bed_at(5, 3))
