@@ -59,24 +59,31 @@ Each call of `plants`, `diary`, `water`, `water_row`, `pick` or `move_plant` rep
 - **Earlier dates** are allowed, as after a flight west. So turning the clock back can pick a flower again, and each pick is kept. It can also take a wild plant before the other person placed it.
 
 ## What's proved
+These proofs know a wild plant only by its lineage, as in "the first runner of that vine". They don't show that this is still the plant that you chose once late news has come, and sometimes it isn't. If the news adds or undoes an older runner or seedling of the same mother and color, your watering, pick or move can go to a sibling or be lost, and the diary follows suit. REVIEWS.md has cases of this bug.
+
 **Actions and baskets**
 - Two gardens that have received the same actions are exactly alike, and receiving an action again changes nothing. `actions()` lists each once, by day and turn.
 - A basket has exactly the flowers of that gardener's known picks, each once, and no call forgets one.
 - When `plant`, `water`, `pick`, `water_row` or `move_plant` succeeds, it adds the action that was asked for and no other, with a turn after all that were known of its day. When it's refused, nothing changes.
-- The first three are refused only if the day's last turn has been used, or if `plants(today)` doesn't show the plant to water or the open flower to pick. In those cases they always are. So a planting is never refused for want of room.
+- `plant`, `water` and `pick` are refused just when the day's last turn has been used, or `plants(today)` doesn't show the plant to water or the open flower to pick. So a planting is never refused for want of room.
 - A move is refused for the first of these that holds, and otherwise never: `plants(today)` doesn't show the plant, shows it as the other person's, or shows one of theirs in the bed, or the day's last turn has been used.
 - Watering a row is refused for the first of these that holds, and otherwise never: `plants(today)` shows no plant in it, or the day's last turn has been used. Its one action names just the plants that were shown there, and none of them is then shown as dry.
 
 **Plants**
 - Every planting is in the garden from its day on, exactly once, and every plant that isn't wild was really planted by then.
-- No two plants share a name, a bed or a pot. Nothing is in a pot while a bed is free, until someone moves a plant to a pot. Even then, a planting or a newborn pots a plant only when no bed is free.
+- No two plants share a name, a bed or a pot. Nothing is in a pot while a bed is free, until someone moves a plant to a pot.
 - A planting is shown as its sower's. A wild plant is shown as someone's only if they had moved it to a bed by then.
-- No action moves a plant that's the other person's at that point in the replay, whatever order the mail came in, and no night moves any.
-- A planting moves no plant but the one in its bed, and never one of the other person's. Which free bed or empty pot a plant goes to is only tested.
-- A move loses, doubles and sets back no plant, and touches none but the one that it names and the one in the bed that it names. The named plant goes where it was sent, unless it or that bed's plant is the other person's. Only the named plant becomes placed, and only by reaching a different bed.
-- Watering a plant or cutting its flower touches no other plant. A wild plant is matched by its lineage, which no other has. That the replay cuts a flower for each pick is only tested.
-- A plant is shown as damp on the day that it's planted, or watered once it's there, and on the next two. It's never damp without a planting or watering of that very plant, alone or in a row, on that day or the two before.
+- As the days are replayed, no action moves a plant while it's the other person's, and no night moves any. Late news or an earlier date can still change which bed their plant got.
+- A plant is shown as damp for three days from its planting, and from each watering after it came up. It's never damp unless it was planted or watered, alone or in a row, on that day or the two before.
 - Any two seeds can be crossed without a panic. Which color comes of it is only tested.
+
+**Single steps of the replay**
+
+Each of these is proved of the step by itself. That the replay takes the right step for each action, and no other, is only tested.
+- A planting moves no plant but the one in its bed. A planting, a runner or a seedling puts a plant in a pot only when no bed is free. Which bed or pot a plant gets is only tested.
+- A move loses, doubles and sets back no plant. It touches only the chosen plant and the one in the chosen bed.
+- A moved plant goes where it was sent, unless it or that bed's plant is the other person's. A wild plant becomes the mover's only if it was the chosen one, and reached a different bed.
+- Watering a plant or cutting its flower touches no other plant.
 
 **The diary**
 - Each entry thanks the other person, and only for plants that it names and that began on an earlier day.
@@ -85,9 +92,7 @@ Each call of `plants`, `diary`, `water`, `water_row`, `pick` or `move_plant` rep
 - If it says that you picked a flower, you picked from that plant on that day.
 - A runner or a seedling in it has its mother's lineage, with one birth more.
 - If it says that they helped a wild plant come up, the entry for that plant's start is in the same diary, with its own thanks.
-- If it says that they kept a plant watered for some nights, then by that day the plant had had at least that many nights with their water and without the reader's. The count is never more than one flower takes.
-
-That last proof gives an upper limit, and src/thanks.stet defines it. It counts from the plant's start, so it's looser for a second flower.
+- If it says that they kept a plant watered for some nights, that's no more than one flower takes, and no more than the nights of the plant's whole life so far that only their waterings covered.
 
 ## What's only tested
 - That the diary's counts are exact, that it leaves nothing out, and that the openings, runners and crosses in it happened. An empty diary would meet the proofs.
