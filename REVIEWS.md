@@ -43,3 +43,30 @@ README.md or NOTES.md allows each of these, but they could hurt a user.
 3. **Should there be a way back from a clock that ran far ahead?** A planting dated day 3650 isn't shown until that day, and no call withdraws or redates it.
 4. **Is it enough that the app checks the sender?** `receive` took a pick of a plant that never was, and the basket gained a flower. One received action with a day's last turn made that day refuse a planting.
 5. **Is a garden with many pots fast enough?** Potting wild plants to keep three beds free gave 1,400 plants from 6,700 actions in three years, and one `plants` call took about 0.1 s. Potting every runner of 12 vines gave 2,200 plants, and 0.15 to 0.4 s. README.md's 40 ms for three years doesn't cover such play.
+
+## 2027-01-08, of cd7f47d
+I found no new bug. The one above is still open, since the code hasn't changed.
+
+**What I tried,** from a Rust caller of the released crate:
+- 1,000 random games of 120 days on three devices, two of them the child's, with the parent's date often a day ahead, partial mail, and 8,900 restores from stale backups. The devices always agreed in the end. After each of 36,000 letters, the plants, baskets and diaries equaled those of a plain Rust version of the rules. I wrote that after reading the code, and it knows wild plants by lineage too, so it can't see the bug above.
+- The libraries from before moves (8eddb3e) and before rows (d101736), against today's, on 300 games each. They gave the same actions, plants, baskets and diaries, word for word.
+- Eight threads with 64 KiB stacks sharing one garden, and 10,000 rounds of loading, printing, refusals and rejected messages. No planting was lost, and memory stayed flat.
+- README.md's example, the small caller, its way of playing kept up for years, and loading a save in pieces.
+- The `--serde` crate is generated, but I didn't compile it either.
+
+### For the owner to decide
+README.md and NOTES.md don't rule these out, but they could hurt a user. The numbers go on from the list above.
+
+6. **When both pick one flower, may the later pick take the plant's next flower?** Both know that the child planted a red tulip on day 0 and watered it on day 3, so it opens on day 5. With no more mail, the parent picks it on day 6, waters it on days 6 and 9, and sees a second flower on day 11. The child, who still sees the first, picks that on day 12. After the mail, the second flower is gone, and the child's diary says "You picked the red tulip. Your parent kept it watered for 5 nights.", though the flower that the child saw had none of that water. I didn't count it as a bug, since a pick names a plant, and two flowers grew for the two picks. But the test "the second pick of one flower doesn't set back the next" suggests another intent, and fails if its pick is moved from day 10 to day 11.
+7. **Does the Rust app have to run on Android or iOS?** README.md and the ticket speak of phones. README.md's command gave a crate for x86-64 Linux alone, and stet refuses `--lib rust` with `--target aarch64-linux-android` or `aarch64-apple-ios`. It offers Linux, Windows, Mac and wasm32. Its libraries for iOS and Android are for Swift and Kotlin.
+8. **Should there be a quick way to water many pots?** Once the beds are full, each planting adds a pot, which no row reaches, and each `water` call replays everything. The small caller's `visit` waters every dry plant that way. I played as it does, with the parent planting a seed a week, and timed the waterings of one visit by the child:
+
+   | The child plants | After a year | After two | After three |
+   |-|-|-|-|
+   | nothing | 0.07 s | 0.3 s | 0.8 s |
+   | a seed a day | 2 s | 17 s | 73 s, for 1,261 plants |
+   | three seeds a day | 23 s | 4.5 minutes, for 2,288 plants | not tried |
+
+9. **May a move to a bed that looked empty pot another plant?** With no mail, the parent plants a daisy in (0, 0) on day 0. The child plants a tulip there and a sunflower in (5, 3) on day 1, pots the sunflower on day 2, and moves it to the empty (1, 0) on day 3. The mail shifts the tulip to (1, 0), so the move becomes a swap. The tulip, which nobody chose to move, is left in pot 0 with 22 beds free.
+10. **Should README.md say that `id.origin` doesn't tell plantings apart?** It tells the app to follow wild plants by `origin`. But the child's first planting of day 0 and first of day 1 both have `Sown { gardener: Child, turn: 0 }`, so an app that followed all plants that way would mix them up. The whole `id` won't do for all either: once mail has changed the bed that a runner came up in, `water`, `pick` and `move_plant` refuse its old `id` with "that plant isn't in the garden".
+11. **Is it enough that a save loads quickly in one call?** Passing 80,000 actions to `receive` one at a time took 18 s newest first, and 4 s with one gardener's after the other's. In one call, newest first, it took 35 ms.
