@@ -244,14 +244,19 @@ export fn Garden.plants(self, today: Day) -> List<Plant> {
   claim every plant in result {
     match plant.id.origin {
       :sown(sower, _) => plant.owner == sower
-      :wild(_) => if plant.owner is some(owner) { was_moved(@log.actions, owner, plant.id, today) }
+      :wild(_) => if plant.owner is some(owner) {
+        was_moved(@log.actions, names_of(result), owner, plant.id, today)
+      }
     }
   }
 
   // Water keeps a plant damp for 3 nights.
   claim every plant in result {
     every action in @log.actions {
-      if surely_waters(action, plant.id) and action.day <= today < action.day + 3 { plant.is_damp }
+      if surely_waters(action, plant.id, names_of(result))
+          and action.day <= today < action.day + 3 {
+        plant.is_damp
+      }
     }
   }
 
@@ -259,7 +264,7 @@ export fn Garden.plants(self, today: Day) -> List<Plant> {
   claim every plant in result {
     if plant.is_damp {
       any action in @log.actions {
-        may_water(action, plant.id) and action.day <= today < action.day + 3
+        may_water(action, plant.id, names_of(result)) and action.day <= today < action.day + 3
       }
     }
   }
@@ -291,6 +296,8 @@ export fn Garden.plants(self, today: Day) -> List<Plant> {
 // What the other gardener's care has made possible up to today, oldest first. Late news can rewrite
 // it.
 export fn Garden.diary(self, reader: Gardener, today: Day) -> List<Entry> {
+  spec names = names_of(@plants(today))
+
   // Each entry thanks the other person, for care of plants that had a part in what happened.
   claim every entry in result {
     entry.helper != reader
@@ -323,7 +330,7 @@ export fn Garden.diary(self, reader: Gardener, today: Day) -> List<Entry> {
     every care in entry.care {
       if care is :watered(id, nights) {
         1 <= nights <= id.seed.species.nights_to_flower
-          and nights <= nights_owed(@log.actions, entry.helper, id, entry.day)
+          and nights <= nights_owed(@log.actions, names, entry.helper, id, entry.day)
       }
     }
   }
@@ -333,18 +340,23 @@ export fn Garden.diary(self, reader: Gardener, today: Day) -> List<Entry> {
   claim every entry in result {
     every care in entry.care {
       if care is :moved(id) {
-        has_offspring(entry.happening) and was_moved(@log.actions, entry.helper, id, entry.day - 1)
+        has_offspring(entry.happening)
+          and was_moved(@log.actions, names, entry.helper, id, entry.day - 1)
       }
     }
   }
 
   // If it says that you picked a flower, you picked from that very plant on that day.
   claim every entry in result {
-    if entry.happening is :picked(_, id) { was_picked(@log.actions, reader, id, entry.day) }
+    if entry.happening is :picked(_, id) { was_picked(@log.actions, names, reader, id, entry.day) }
   }
 
-  // Plants are told apart by lineage, so a newborn's has to be that of the plant that it came from.
+  // Care finds a plant's mother by lineage, so a newborn's has to continue its mother's.
   claim every entry in result { has_true_lineage(entry.happening) }
+
+  prove if @plants(today) returns shown {
+    names_of(shown) == replay(@log.actions, today).plot.names()
+  }
 
   events = replay(@log.actions, today).events
   entries = events.filter_map(event => event.entry_for(reader))
@@ -362,6 +374,8 @@ fn Garden.record(edit self, gardener: Gardener, day: Day, deed: Deed) -> Action 
   @log.add([action])
   action
 }
+
+spec fn names_of(plants: [Plant]) -> [PlantId] { plants.map(plant => plant.id) }
 
 spec fn Garden.knows(self, action: Action) -> Bool { @log.actions.has(action) }
 

@@ -3,34 +3,40 @@
 part of replay
 
 // What holds all through a replay, once the first `done` actions have been applied.
-spec fn History.is_fair(self, actions: [Action], done: Int, today: Day) -> Bool {
+spec fn History.is_fair(self, actions: [Action], names: [PlantId], done: Int, today: Day) -> Bool {
   @has_fair_starts(today)
     and @credits_starts_fairly(today)
-    and @counts_water(actions, done, today)
-    and @credits_water_fairly(actions)
-    and @names_plants_truly(actions)
-    and @credits_moves_fairly(actions, today)
+    and @counts_water(actions, names, done, today)
+    and @credits_water_fairly(actions, names)
+    and @names_plants_truly(actions, names)
+    and @credits_moves_fairly(actions, names, today)
 }
 
 // Whoever counts as having placed a plant, now or in an event, had really moved it by then.
-pub spec fn History.credits_moves_fairly(self, actions: [Action], today: Day) -> Bool {
+pub spec fn History.credits_moves_fairly(
+  self,
+  actions: [Action],
+  names: [PlantId],
+  today: Day,
+) -> Bool {
   (every plant in @plot.plants {
-    if plant.placed_by is some(mover) { was_moved(actions, mover, plant.id, today) }
+    if plant.placed_by is some(mover) { was_moved(actions, names, mover, plant.id, today) }
   })
     and every event in @events {
       every credit in event.credits {
         if credit.care is :moved(id) {
-          has_offspring(event.happening) and was_moved(actions, credit.gardener, id, event.day - 1)
+          has_offspring(event.happening)
+            and was_moved(actions, names, credit.gardener, id, event.day - 1)
         }
       }
     }
 }
 
 // Each pick is of the plant that its picker chose, and each newborn is named after its mother.
-pub spec fn History.names_plants_truly(self, actions: [Action]) -> Bool {
+pub spec fn History.names_plants_truly(self, actions: [Action], names: [PlantId]) -> Bool {
   every event in @events {
     if event.happening is :picked(picker, id) {
-      was_picked(actions, picker, id, event.day)
+      was_picked(actions, names, picker, id, event.day)
     } else {
       has_true_lineage(event.happening)
     }
@@ -76,51 +82,65 @@ spec fn is_water_counted(
   plant: Occupant,
   gardener: Gardener,
   actions: [Action],
+  names: [PlantId],
   done: Int,
   today: Int,
 ) -> Bool {
   left = plant.growth.water_left(gardener)
-  plant.growth.nights_alone(gardener) <= nights_owed(actions, gardener, plant.id, today)
+  plant.growth.nights_alone(gardener) <= nights_owed(actions, names, gardener, plant.id, today)
     and (left == 0 or any action in actions {
       action.gardener == gardener
-        and may_water(action, plant.id)
+        and may_water(action, plant.id, names)
         and action.day <= today
         and today + left <= action.day + 3
     })
     and every at, action in actions {
-      if at < done and action.gardener == gardener and surely_waters(action, plant.id) {
+      if at < done and action.gardener == gardener and surely_waters(action, plant.id, names) {
         today + left >= action.day + 3
       }
     }
 }
 
-spec fn History.counts_water(self, actions: [Action], done: Int, today: Int) -> Bool {
+spec fn History.counts_water(
+  self,
+  actions: [Action],
+  names: [PlantId],
+  done: Int,
+  today: Int,
+) -> Bool {
   every plant in @plot.plants {
-    every gardener: Gardener { is_water_counted(plant, gardener, actions, done, today) }
+    every gardener: Gardener {
+      is_water_counted(plant, gardener, actions, names, done, today)
+    }
   }
 }
 
 // A plant is damp for 3 nights from each watering of it, and at no other time.
-pub spec fn History.is_damp_as_watered(self, actions: [Action], today: Int) -> Bool {
+pub spec fn History.is_damp_as_watered(
+  self,
+  actions: [Action],
+  names: [PlantId],
+  today: Int,
+) -> Bool {
   every plant in @plot.plants {
     if plant.growth.is_damp() {
       any action in actions {
-        may_water(action, plant.id) and action.day <= today < action.day + 3
+        may_water(action, plant.id, names) and action.day <= today < action.day + 3
       }
     } else {
       not any action in actions {
-        surely_waters(action, plant.id) and action.day <= today < action.day + 3
+        surely_waters(action, plant.id, names) and action.day <= today < action.day + 3
       }
     }
   }
 }
 
-pub spec fn History.credits_water_fairly(self, actions: [Action]) -> Bool {
+pub spec fn History.credits_water_fairly(self, actions: [Action], names: [PlantId]) -> Bool {
   every event in @events {
     every credit in event.credits {
       if credit.care is :watered(id, nights) {
         1 <= nights <= id.seed.species.nights_to_flower
-          and nights <= nights_owed(actions, credit.gardener, id, event.day)
+          and nights <= nights_owed(actions, names, credit.gardener, id, event.day)
       }
     }
   }
@@ -139,50 +159,172 @@ spec fn History.is_dry_within(self, nights: Int) -> Bool {
   }
 }
 
-proof fn owed_only_grows(actions: [Action], helper: Gardener, id: PlantId, from: Int, to: Int) {
+proof fn owed_only_grows(
+  actions: [Action],
+  names: [PlantId],
+  helper: Gardener,
+  id: PlantId,
+  from: Int,
+  to: Int,
+) {
   require from <= to
   decreases to - from
 
-  claim nights_owed(actions, helper, id, from) <= nights_owed(actions, helper, id, to)
+  claim nights_owed(actions, names, helper, id, from) <= nights_owed(actions, names, helper, id, to)
 
-  if from < to { owed_only_grows(actions, helper, id, from, to - 1) }
+  if from < to { owed_only_grows(actions, names, helper, id, from, to - 1) }
 }
 
-proof fn night_is_fair(evening: History, morning: History, actions: [Action], done: Int, day: Day) {
+proof fn night_is_fair(
+  evening: History,
+  morning: History,
+  actions: [Action],
+  names: [PlantId],
+  done: Int,
+  day: Day,
+) {
   require day > 0, is_quiet(actions, done, day - 1, day)
   require every plant in evening.plot.plants { plant.id.day < day }
-  require evening.counts_water(actions, done, day - 1), evening.credits_water_fairly(actions)
+  require evening.counts_water(actions, names, done, day - 1),
+    evening.credits_water_fairly(actions, names)
   require is_night(evening.plot, evening.events, morning.plot, morning.events, day)
 
-  claim morning.counts_water(actions, done, day)
-  claim morning.credits_water_fairly(actions)
+  claim morning.counts_water(actions, names, done, day)
+  claim morning.credits_water_fairly(actions, names)
 
   prove every at, plant in evening.plot.plants {
     every gardener: Gardener {
       plant.growth.nights_alone_by_morning(gardener)
-          <= nights_owed(actions, gardener, plant.id, day)
-        and is_water_counted(morning.plot.plants[at], gardener, actions, done, day)
+          <= nights_owed(actions, names, gardener, plant.id, day)
+        and is_water_counted(morning.plot.plants[at], gardener, actions, names, done, day)
     }
   }
 }
 
 // This is why the replay may skip the nights after the soil has dried.
-proof fn dry_nights_are_fair(history: History, actions: [Action], done: Int, from: Int, to: Int) {
-  require from <= to, history.is_dry_within(0), history.counts_water(actions, done, from)
+proof fn dry_nights_are_fair(
+  history: History,
+  actions: [Action],
+  names: [PlantId],
+  done: Int,
+  from: Int,
+  to: Int,
+) {
+  require from <= to, history.is_dry_within(0), history.counts_water(actions, names, done, from)
 
-  claim history.counts_water(actions, done, to)
+  claim history.counts_water(actions, names, done, to)
 
   prove every plant in history.plot.plants {
-    every gardener: Gardener { is_water_counted(plant, gardener, actions, done, to) }
+    every gardener: Gardener { is_water_counted(plant, gardener, actions, names, done, to) }
   } by {
-    owed_only_grows(actions, :child, plant.id, from, to)
-    owed_only_grows(actions, :parent, plant.id, from, to)
+    owed_only_grows(actions, names, :child, plant.id, from, to)
+    owed_only_grows(actions, names, :parent, plant.id, from, to)
   }
 }
 
 // The replay's claim can be proved without this, but only by a long search.
-proof fn counted_water_is_damp(history: History, actions: [Action], done: Int, today: Int) {
-  require history.counts_water(actions, done, today), is_quiet(actions, done, today, today + 1)
+proof fn counted_water_is_damp(
+  history: History,
+  actions: [Action],
+  names: [PlantId],
+  done: Int,
+  today: Int,
+) {
+  require history.counts_water(actions, names, done, today),
+    is_quiet(actions, done, today, today + 1)
 
-  claim history.is_damp_as_watered(actions, today)
+  claim history.is_damp_as_watered(actions, names, today)
+}
+
+// The same wild plants had come up by that day.
+spec fn agree_until(names: [PlantId], others: [PlantId], day: Int) -> Bool {
+  (every id in names {
+    if id.origin is :wild(_) and id.day <= day { others.has(id) }
+  })
+    and every id in others {
+      if id.origin is :wild(_) and id.day <= day { names.has(id) }
+    }
+}
+
+proof fn same_plants_are_meant(names: [PlantId], more: [PlantId], today: Int) {
+  require agree_until(names, more, today)
+
+  claim every named: PlantId {
+    every day: Day {
+      every id: PlantId {
+        if day <= today {
+          is_meant(named, day, id, names) == is_meant(named, day, id, more)
+        }
+      }
+    }
+  }
+}
+
+proof fn same_plants_are_watered(names: [PlantId], more: [PlantId], today: Int) {
+  require agree_until(names, more, today)
+
+  claim every action: Action {
+    every id: PlantId {
+      if action.day <= today { may_water(action, id, names) == may_water(action, id, more) }
+    }
+  }
+
+  same_plants_are_meant(names, more, today)
+}
+
+proof fn same_nights_are_owed(
+  actions: [Action],
+  names: [PlantId],
+  more: [PlantId],
+  helper: Gardener,
+  id: PlantId,
+  day: Int,
+) {
+  require agree_until(names, more, day)
+  decreases day
+
+  claim nights_owed(actions, names, helper, id, day) == nights_owed(actions, more, helper, id, day)
+
+  if day > id.day {
+    same_plants_are_watered(names, more, day)
+    same_nights_are_owed(actions, names, more, helper, id, day - 1)
+  }
+}
+
+// Neither a planting nor a later birth changes which plant an action was for.
+proof fn new_names_are_fair(
+  history: History,
+  actions: [Action],
+  names: [PlantId],
+  more: [PlantId],
+  done: Int,
+  today: Day,
+) {
+  require history.is_fair(actions, names, done, today), agree_until(names, more, today)
+  require is_quiet(actions, done, today, today)
+
+  claim history.is_fair(actions, more, done, today)
+
+  prove every helper: Gardener {
+    every id: PlantId {
+      every day: Day {
+        if day <= today {
+          nights_owed(actions, names, helper, id, day)
+            == nights_owed(actions, more, helper, id, day)
+        }
+      }
+    }
+  } by {
+    if day <= today { same_nights_are_owed(actions, names, more, helper, id, day) }
+  }
+
+  prove history.counts_water(actions, more, done, today) by {
+    same_plants_are_watered(names, more, today)
+  }
+
+  prove history.credits_water_fairly(actions, more)
+
+  same_plants_are_meant(names, more, today)
+  prove history.names_plants_truly(actions, more)
+  prove history.credits_moves_fairly(actions, more, today)
 }

@@ -5,19 +5,24 @@ import ./bed { Bed }
 import ./diary { Credit, Event }
 import ./growth { Growth }
 import ./plot { Occupant, Plot }
-import ./thanks { cared_for, gave_rise_to, has_offspring, has_true_lineage, involves }
+import ./thanks {
+  cared_for, descends_from, gave_rise_to, has_offspring, has_true_lineage, involves,
+}
 
 part night_laws
 
 // Passes the night that ends on the morning of `day`, and adds what happened to `events`.
 pub fn pass_night(edit plot: Plot, edit events: List<Event>, day: Day) {
+  proved require plot.plants.all(plant => plant.id.day < day)
+
   claim plot.follows(old plot)
   claim if (old plot).pots_only_when_full() { plot.pots_only_when_full() }
   claim is_night(old plot, old events, plot, events, day)
 
   ripe = plot.grow()
   spec grown = plot
-  for (plant, ripening) in ripe {
+  for done, (plant, ripening) in ripe {
+    invariant every at in done..ripe.size { plot.can_bear(ripe[at].0.id, day) }
     invariant every at, each_plant in grown.plants { plot.plants.get(at) == each_plant }
     invariant is_night(old plot, old events, plot, events, day)
     invariant if (old plot).pots_only_when_full() { plot.pots_only_when_full() }
@@ -58,9 +63,13 @@ pub fn pass_night(edit plot: Plot, edit events: List<Event>, day: Day) {
 }
 
 fn spread(edit plot: Plot, day: Day, vine: Occupant, credits: [Credit]) -> Event? {
+  proved require plot.can_bear(vine.id, day)
+
   claim is_offspring(old plot, plot, result, day)
   claim if result is some(event) {
-    involves(event.happening, vine.id) and event.credits == credits
+    descends_from(plot.plants[plot.plants.size - 1].id, vine.id)
+      and involves(event.happening, vine.id)
+      and event.credits == credits
   }
 
   :bed(bed) = vine.place else return none
@@ -71,15 +80,16 @@ fn spread(edit plot: Plot, day: Day, vine: Occupant, credits: [Credit]) -> Event
 }
 
 fn cross(edit plot: Plot, day: Day, mother: Occupant) -> Event? {
-  proved require plot.plants.has(mother)
+  proved require plot.plants.has(mother) and plot.can_bear(mother.id, day)
 
   claim is_offspring(old plot, plot, result, day)
   claim if result is some(event) {
-    every credit in event.credits {
-      involves(event.happening, cared_for(credit.care)) and any plant in old plot.plants {
-        (plant == mother or plant.growth.stage == :open) and is_for_flower(credit, plant)
+    descends_from(plot.plants[plot.plants.size - 1].id, mother.id)
+      and every credit in event.credits {
+        involves(event.happening, cared_for(credit.care)) and any plant in old plot.plants {
+          (plant == mother or plant.growth.stage == :open) and is_for_flower(credit, plant)
+        }
       }
-    }
   }
 
   :bed(bed) = mother.place else return none

@@ -6,7 +6,7 @@ import ./diary { Care, Credit }
 import ./growth { Growth, Ripening, Waterer, damp_nights }
 import ./pots { Pots }
 import ./seed { Color, Seed }
-import ./thanks { descends_from, is_same_plant, is_sower }
+import ./thanks { descends_from, is_meant, is_same_lineage, is_same_start, is_sower }
 
 pub data Occupant {
   id: PlantId,
@@ -85,7 +85,16 @@ pub type Plot { pub readonly plants: List<Occupant>, pots: Pots }
     every i in 0..j { @plants[i].place != @plants[j].place }
   }
   claim every j in 0..@plants.size {
-    every i in 0..j { not is_same_plant(@plants[i].id, @plants[j].id) }
+    every i in 0..j { not is_same_lineage(@plants[i].id, @plants[j].id) }
+  }
+  claim every j in 0..@plants.size {
+    every i in 0..j { not is_same_start(@plants[i].id, @plants[j].id) }
+  }
+  claim every j in 0..@plants.size {
+    every i in 0..j { @plants[i].id.day <= @plants[j].id.day }
+  }
+  claim every plant in @plants {
+    if plant.id.origin is :wild(lineage) { lineage.births.size > 0 }
   }
   claim every plant in @plants { plant.growth.suits(plant.id.seed.species) }
   claim every number: Int {
@@ -96,6 +105,13 @@ pub fn Plot.new() -> Plot { Plot { plants: [], pots: Pots.new() } }
 
 pub spec fn Plot.holds(self, id: PlantId) -> Bool { @plants.any(plant => plant.id == id) }
 
+pub spec fn Plot.names(self) -> [PlantId] { @plants.map(plant => plant.id) }
+
+// Care for `named` is for the plant `id`. Every plant in a plot has already come up.
+pub spec fn Plot.is_meant(self, named: PlantId, id: PlantId) -> Bool {
+  is_meant(named, named.day, id, @names())
+}
+
 pub spec fn Plot.is_taken(self, bed: Bed) -> Bool { @plants.any(plant => plant.place == :bed(bed)) }
 
 pub spec fn Plot.is_full(self) -> Bool {
@@ -104,6 +120,13 @@ pub spec fn Plot.is_full(self) -> Bool {
 
 pub spec fn Plot.pots_only_when_full(self) -> Bool {
   @is_full() or @plants.all(plant => plant.place is :bed(_))
+}
+
+// No plant is from after that day, and none of that day's is this mother's.
+pub spec fn Plot.can_bear(self, mother: PlantId, day: Day) -> Bool {
+  every plant in @plants {
+    plant.id.day < day or (plant.id.day == day and not descends_from(plant.id, mother))
+  }
 }
 
 // Every plant of the other person's is where it was, and is placed as it was.
@@ -129,7 +152,7 @@ pub spec fn Plot.follows(self, before: Plot) -> Bool {
 // Each plant that's named has been watered, and nothing else has changed.
 pub spec fn Plot.is_watering_of(self, before: Plot, gardener: Gardener, ids: [PlantId]) -> Bool {
   @plants.size == before.plants.size and every at, plant in before.plants {
-    if ids.any(id => is_same_plant(id, plant.id)) {
+    if ids.any(id => before.is_meant(id, plant.id)) {
       @plants[at] == Occupant { ..plant, growth: @plants[at].growth }
         and @plants[at].growth.is_watering_of(plant.growth, gardener)
     } else {
@@ -141,6 +164,7 @@ pub spec fn Plot.is_watering_of(self, before: Plot, gardener: Gardener, ids: [Pl
 // Adds a gardener's planting, and waters it in. If its bed is taken, one of the two plants moves.
 pub fn Plot.sow(edit self, gardener: Gardener, id: PlantId) {
   proved require is_sower(gardener, id) and not @holds(id)
+  proved require @plants.all(plant => plant.id.day <= id.day)
 
   claim @plants.size == (old @plants).size + 1 and @plants[@plants.size - 1].id == id
 
@@ -183,7 +207,7 @@ pub fn Plot.sow(edit self, gardener: Gardener, id: PlantId) {
 pub fn Plot.water(edit self, gardener: Gardener, id: PlantId) {
   // It goes to the plant that was meant if that's there, and never to another.
   claim every at, plant in old @plants {
-    if is_same_plant(id, plant.id) {
+    if (old self).is_meant(id, plant.id) {
       @plants[at].growth.water_left(gardener) == damp_nights
     } else {
       @plants[at] == plant
@@ -209,7 +233,7 @@ pub fn Plot.water_each(edit self, gardener: Gardener, ids: [PlantId]) {
 pub fn Plot.pick(edit self, id: PlantId) -> Occupant? {
   // The plant that was meant is left without a flower, and no other is touched.
   claim every at, plant in old @plants {
-    if is_same_plant(id, plant.id) {
+    if (old self).is_meant(id, plant.id) {
       @plants[at].growth.stage != :open
     } else {
       @plants[at] == plant
@@ -235,7 +259,7 @@ pub fn Plot.move(edit self, gardener: Gardener, id: PlantId, to: Destination) {
   // The other person's plants stay as they are, and so do all that it names neither by name nor by
   // bed.
   claim every at, plant in old @plants {
-    is_named = is_same_plant(id, plant.id) or (to is :bed(bed) and plant.place == :bed(bed))
+    is_named = (old self).is_meant(id, plant.id) or (to is :bed(bed) and plant.place == :bed(bed))
     if plant.belongs_to(gardener.other()) or not is_named { @plants[at] == plant }
   }
 
@@ -243,7 +267,7 @@ pub fn Plot.move(edit self, gardener: Gardener, id: PlantId, to: Destination) {
   claim every at, plant in old @plants {
     if @plants[at].place == plant.place {
       @plants[at].placed_by == plant.placed_by
-    } else if is_same_plant(id, plant.id) and @plants[at].place is :bed(_) {
+    } else if (old self).is_meant(id, plant.id) and @plants[at].place is :bed(_) {
       to is :bed(_) and @plants[at].placed_by == gardener
     } else {
       @plants[at].placed_by is none
@@ -252,7 +276,7 @@ pub fn Plot.move(edit self, gardener: Gardener, id: PlantId, to: Destination) {
 
   // If nothing of the other person's is in the way, the plant goes where it was sent.
   claim every at, plant in old @plants {
-    if is_same_plant(id, plant.id) and not plant.belongs_to(gardener.other()) {
+    if (old self).is_meant(id, plant.id) and not plant.belongs_to(gardener.other()) {
       match to {
         :bed(bed) => @plants[at].place == :bed(bed)
           or (old @plants).any(
@@ -314,6 +338,10 @@ pub fn Plot.grow(edit self) -> List<(Occupant, Ripening)> {
     }
   }
 
+  claim every j in 0..result.size {
+    every i in 0..j { not is_same_lineage(result[i].0.id, result[j].0.id) }
+  }
+
   var ripe = List<(Occupant, Ripening)>()
   for edit plant in @plants {
     if plant.growth.pass_night(plant.id.seed.species) is some(ripening) {
@@ -335,6 +363,9 @@ pub fn Plot.add_wild(
 ) -> PlantId {
   // Only a new kind gets a pot, so wild plants can't multiply without end.
   proved require not @is_full() or @plants.all(plant => plant.id.seed != seed)
+
+  // Siblings are told apart by their birthdays, so a mother has at most one birth a day.
+  proved require @can_bear(mother, day)
 
   claim result.day == day and descends_from(result, mother)
   claim @plants.size == (old @plants).size + 1
@@ -376,6 +407,17 @@ fn Plot.next_origin(self, mother: PlantId, color: Color) -> Origin {
 
 // Late news can change when and where a wild plant came up, so those aren't compared.
 fn Plot.find(self, id: PlantId) -> Int? {
+  claim if result is some(at) { 0 <= at < @plants.size }
+  claim every at, plant in @plants { (result == at) == @is_meant(id, plant.id) }
+
+  // Care never passes over a plant with the chosen one's mother, color and birthday, and never goes
+  // to one that came up later.
+  claim every at, plant in @plants {
+    if is_same_start(id, plant.id) { result == at }
+  }
+
+  claim if result is some(at) { @plants[at].id.day <= id.day }
+
   match id.origin {
     :sown(_, _) => @plants.find_where(plant => plant.id == id)
     :wild(_) => @plants.find_where(plant => plant.id.origin == id.origin)

@@ -6,7 +6,7 @@ import ./growth { damp_nights }
 import ./night { is_birth, is_night, pass_night }
 import ./plot { Occupant, Plot }
 import ./thanks {
-  cared_for, has_offspring, has_true_lineage, involves, is_sower, may_water, nights_owed,
+  cared_for, has_offspring, has_true_lineage, involves, is_meant, is_sower, may_water, nights_owed,
   surely_waters, was_any_potted, was_moved, was_picked, was_sown,
 }
 
@@ -28,9 +28,11 @@ pub fn replay(actions: [Action], today: Day) -> History {
     }
   }
 
-  claim result.credits_starts_fairly(today) and result.credits_water_fairly(actions)
-  claim result.names_plants_truly(actions) and result.credits_moves_fairly(actions, today)
-  claim result.is_damp_as_watered(actions, today)
+  claim result.credits_starts_fairly(today)
+    and result.credits_water_fairly(actions, result.plot.names())
+  claim result.names_plants_truly(actions, result.plot.names())
+    and result.credits_moves_fairly(actions, result.plot.names(), today)
+  claim result.is_damp_as_watered(actions, result.plot.names(), today)
   claim every plant in result.plot.plants { plant.id.day <= today }
   claim result.plot.pots_only_when_full() or was_any_potted(actions, today)
 
@@ -51,7 +53,7 @@ pub fn replay(actions: [Action], today: Day) -> History {
     invariant history.plot.pots_only_when_full() or was_any_potted(actions, today)
 
     // The diary's claims come from this, which each night and each action keeps true.
-    invariant history.is_fair(actions, done, day)
+    invariant history.is_fair(actions, history.plot.names(), done, day)
 
     if action.day > today { continue }
     history.pass_nights(day, action.day, proof_only(actions), proof_only(done))
@@ -61,7 +63,7 @@ pub fn replay(actions: [Action], today: Day) -> History {
   }
 
   history.pass_nights(day, today, proof_only(actions), proof_only(done))
-  proof counted_water_is_damp(history, actions, done, today)
+  proof counted_water_is_damp(history, actions, history.plot.names(), done, today)
   history
 }
 
@@ -69,7 +71,7 @@ pub fn replay(actions: [Action], today: Day) -> History {
 fn History.apply(edit self, action: Action, actions: ProofOnly<[Action]>, done: ProofOnly<Int>) {
   proved require actions.strictly_sorted(comes_before) and actions.get(done) == action
   proved require if action.deed is :plant(bed, seed) { not @plot.holds(action.sown(bed, seed)) }
-  proved require @is_fair(actions, done, action.day)
+  proved require @is_fair(actions, @plot.names(), done, action.day)
 
   // Nothing that a gardener does moves a plant while it's the other person's.
   claim @plot.respects(old @plot, action.gardener)
@@ -78,11 +80,18 @@ fn History.apply(edit self, action: Action, actions: ProofOnly<[Action]>, done: 
     @plot.pots_only_when_full()
   }
 
-  claim @is_fair(actions, done + 1, action.day)
+  claim @is_fair(actions, @plot.names(), done + 1, action.day)
   claim every plant in old @plot.plants { @plot.holds(plant.id) }
   claim every plant in @plot.plants {
     (old @plot).holds(plant.id)
       or (action.deed is :plant(bed, seed) and plant.id == action.sown(bed, seed))
+  }
+
+  spec names = @plot.names()
+  prove every named: PlantId {
+    every id: PlantId {
+      @plot.is_meant(named, id) == is_meant(named, action.day, id, names)
+    }
   }
 
   match action.deed {
@@ -95,6 +104,14 @@ fn History.apply(edit self, action: Action, actions: ProofOnly<[Action]>, done: 
       @events.push(Event { day: action.day, happening, credits: plant.flower_credits() })
     }
   }
+
+  prove @has_fair_starts(action.day)
+  prove @credits_starts_fairly(action.day)
+  prove @counts_water(actions, names, done + 1, action.day)
+  prove @credits_water_fairly(actions, names)
+  prove @names_plants_truly(actions, names)
+  prove @credits_moves_fairly(actions, names, action.day)
+  proof new_names_are_fair(self, actions, names, @plot.names(), done + 1, action.day)
 }
 
 // Nothing changes once all of the soil is dry, so a long silence or a wrong clock costs no time.
@@ -105,21 +122,31 @@ fn History.pass_nights(
   actions: ProofOnly<[Action]>,
   done: ProofOnly<Int>,
 ) {
-  proved require from <= to and is_quiet(actions, done, from, to) and @is_fair(actions, done, from)
+  proved require from <= to
+    and is_quiet(actions, done, from, to)
+    and @is_fair(actions, @plot.names(), done, from)
 
-  claim @plot.follows(old @plot) and @is_fair(actions, done, to)
+  claim @plot.follows(old @plot) and @is_fair(actions, @plot.names(), done, to)
   claim if (old @plot).pots_only_when_full() { @plot.pots_only_when_full() }
 
   for evening in Int(from)..min(Int(to), Int(from) + damp_nights) {
-    invariant @is_fair(actions, done, Day(evening))
+    invariant @is_fair(actions, @plot.names(), done, Day(evening))
     invariant @is_dry_within(from + damp_nights - evening)
 
     spec before = self
     pass_night(edit @plot, edit @events, Day(evening + 1))
-    proof night_is_fair(before, self, actions, done, Day(evening + 1))
+    proof new_names_are_fair(
+      before,
+      actions,
+      before.plot.names(),
+      @plot.names(),
+      done,
+      Day(evening),
+    )
+    proof night_is_fair(before, self, actions, @plot.names(), done, Day(evening + 1))
   }
 
   proof if to > from + damp_nights {
-    dry_nights_are_fair(self, actions, done, from + damp_nights, to)
+    dry_nights_are_fair(self, actions, @plot.names(), done, from + damp_nights, to)
   }
 }

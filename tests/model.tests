@@ -112,11 +112,24 @@ fn Model.room_near(self, near: Bed) -> Place {
   :bed(bed)
 }
 
-fn Model.meant_by(self, id: PlantId) -> Int? {
-  @plants.find_where(plant => match (id.origin, plant.id.origin) {
-    (:wild(named), :wild(lineage)) => named == lineage
-    else => id == plant.id
-  })
+fn Model.meant_by(self, id: PlantId) -> Int? { meant_among(@plants.map(plant => plant.id), id) }
+
+// Which of the plants that have come up, oldest first, is the one that a gardener saw as `id`.
+pub fn meant_among(names: [PlantId], id: PlantId) -> Int? {
+  :wild(lineage) = id.origin else return names.find(id)
+  birth = try lineage.births.last()
+  young = names.filter(name => mother_and_color(name) == mother_and_color(id))
+  if young.first_where(name => name.day == id.day) is some(name) { return names.find(name) }
+
+  in_its_place = try young.get(birth.number)
+  if in_its_place.day < id.day { names.find(in_its_place) } else { none }
+}
+
+fn mother_and_color(id: PlantId) -> (Lineage, Color)? {
+  :wild(lineage) = id.origin else return none
+  var mother = lineage
+  birth = try mother.births.pop()
+  (mother, birth.color)
 }
 
 fn Model.born_of(self, mother: PlantId, color: Color) -> Origin {

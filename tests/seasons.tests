@@ -8,7 +8,7 @@ import ../src/bed { Destination, Row, all_beds, rows }
 import ../src/diary { Care, Entry }
 import ../src/seed { Color, Seed, Species }
 import ./helpers { born_of, exchange, garden_of }
-import ./model { expect_plain_rules }
+import ./model { expect_plain_rules, meant_among }
 
 const last_day: Day = 50
 
@@ -210,17 +210,25 @@ test "watering a row on any date does just what watering each of its plants does
   }
 }
 
-// A wild plant may have been seen with another day or bed.
-fn could_mean(id: PlantId, plant: PlantId) -> Bool {
-  id == plant or (id.origin is :wild(_) and id.origin == plant.origin)
+// The same action, with the names that its plants have now. Late news may have left it none.
+fn as_meant(action: Action, names: [PlantId]) -> Action? {
+  deed: Deed = match action.deed {
+    :plant(_, _) => action.deed
+    :water(id) => :water(names[try meant_among(names, id)])
+    :pick(id) => :pick(names[try meant_among(names, id)])
+    :move(id, to) => :move(names[try meant_among(names, id)], to)
+    :water_row(ids) => :water_row(ids.filter_map(id => names[try meant_among(names, id)]))
+  }
+
+  Action { ..action, deed }
 }
 
 // Planting counts as watering.
 fn could_have_watered(action: Action, plant: PlantId) -> Bool {
   match action.deed {
     :plant(bed, seed) => action.sown(bed, seed) == plant
-    :water(id) => could_mean(id, plant)
-    :water_row(ids) => ids.any(id => could_mean(id, plant))
+    :water(id) => id == plant
+    :water_row(ids) => ids.has(plant)
     :pick(_) | :move(_, _) => false
   }
 }
@@ -252,7 +260,7 @@ fn is_earned(care: Care, entry: Entry, done: [Action], diary: [Entry]) -> Bool {
     :moved(plant) => done.any(
       action => action.gardener == entry.helper
         and action.deed is :move(id, :bed(_))
-        and could_mean(id, plant)
+        and id == plant
     )
     :brought_about(plant) => diary.any(
       birth => birth.happening is :spread(_, young) | :crossed(_, _, young) and young == plant
@@ -262,11 +270,13 @@ fn is_earned(care: Care, entry: Entry, done: [Action], diary: [Entry]) -> Bool {
 
 test "the diary thanks the other person only for what they had done by then" {
   season = play(u32(each(0..25)), each(false, true))
+  names = season.gardens[0].plants(last_day).map(plant => plant.id)
+  actions = season.done.filter_map(action => as_meant(action, names))
   for reader in Gardener.all {
     diary = season.gardens[0].diary(reader, last_day)
     expect not diary.is_empty()
     for entry in diary {
-      done = season.done.filter(action => action.day < entry.day)
+      done = actions.filter(action => action.day < entry.day)
       expect entry.helper != reader
       expect entry.care.all(care => is_earned(care, entry, done, diary))
     }

@@ -73,14 +73,20 @@ test "of runners that look the same, care goes to the one that it was for" {
   expect look_at(home, 19, far_runner).stage == :seed
 }
 
-test "a vine's runners are told apart by their order, whatever bed and day they were seen with" {
+test "a vine's runners are told apart by birthday and then by order, whatever bed they were seen in" {
   var garden = Garden.new()
   vine = sow(edit garden, :child, 0, bed_at(0, 0), blue_vine)
   tend(edit garden, :child, vine, 1, 9)
 
   // The runners came up in (1, 0) on day 6, and in (0, 1) on day 12.
-  (bed, day) = (each(bed_at(1, 0), bed_at(0, 1), bed_at(1, 1), bed_at(2, 0)), each(6..14))
-  (number, expected) = each((0, [true, false]), (1, [false, true]), (2, [false, false]))
+  (bed, day) = (each(bed_at(1, 0), bed_at(0, 1), bed_at(1, 1), bed_at(2, 0)), each(5..14))
+  number = each(0..3)
+  expected = match (day, number) {
+    (6, _) => [true, false]
+    (12, _) | (13, 1) => [false, true]
+    (7..=13, 0) => [true, false]
+    else => [false, false]
+  }
 
   rewritten = PlantId { day: u32(day), origin: born_of(vine, :blue, number), bed, seed: blue_vine }
   garden.receive([Action { day: 14, turn: 0, gardener: :parent, deed: :water(rewritten) }])
