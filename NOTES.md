@@ -10,7 +10,7 @@
 4. Everything that either of us plants is kept, even if we both chose the same spot.
 5. No two plants are ever in the same bed or pot.
 6. My diary thanks the other person only for what they really did, and so only for moves that they really made.
-7. My watering, picking or moving never goes to another plant than the one that I chose.
+7. My watering, picking or moving of a planting never goes to another plant. While my chosen wild plant's mother has a plant of its color and birthday, my care goes to that one and no other. It never goes to a plant that came up later than the one that I chose.
 8. Nothing that I do ever moves a plant while it's the other person's, however late our mail is.
 9. A move never loses, doubles or sets back a plant.
 10. When I water a row, every plant in it is damp at once.
@@ -35,7 +35,6 @@
 - Only a move brings a plant back from a pot, or sends one there while a bed is free.
 - Watering a row chooses the plants that the gardener's own garden shows in it at that moment, whoever's they are, and gives each an ordinary watering. A potted plant is in no row. The water stays with those plants, and reaches no other, whatever moves or late news follow.
 - Watering a row is refused for the first of these that holds: today's garden shows no plant in it; the day's last turn is used. A row outside the garden is rejected, as a bed is.
-- Watering, picking and moving follow a plant that late news shifts, or brings up on another day. A wild plant is known by its lineage, as in "the second orange seedling of that tulip". If it hasn't come up by then, they do nothing to the garden.
 - Late news may undo a wild plant, even a tended or moved one. A pick that it leaves without a flower stays in the basket, but not in the diary.
 - The diary lists openings, runners, crosses and the reader's own picks. One is listed if the other person planted a plant that's involved, helped it come up wild, or was its only source of water on a night that it grew toward that.
 - A runner or a cross is also listed for each plant in it that's placed by the other person that night, which counts as helping the newborn come up. "Moved it into place" comes after a plant's start and before its watering. Openings and picks give no thanks for moves.

@@ -42,7 +42,7 @@ fn main() -> Result<(), Box<dyn std::error::Error>> {
 | `diary(reader, day)` | Returns what the other's care has made possible. Entries are data, and print in English. |
 | `actions()` | Returns all that you need to save. To load it, pass it to a new garden's `receive`. |
 
-A day is a `u32`, counted from any start that both phones agree on. Both need the same version of the library, so update both before either moves a plant or waters a row. Older saves load as they are. `receive` trusts its actions, so the app has to check who sent them. For serde's traits on `Action`, build with `--serde`.
+A day is a `u32`, counted from any start that both phones agree on. Both need the same version of the library, or their gardens may differ, so update both together. Older saves still load. `receive` trusts its actions, so the app has to check who sent them. For serde's traits on `Action`, build with `--serde`.
 
 Each call of `plants`, `diary`, `water`, `water_row`, `pick` or `move_plant` replays the whole history. That took up to 4 ms with 12,000 actions over a year, and 40 ms with 80,000 over three. So keep the result between frames.
 
@@ -55,11 +55,24 @@ Each call of `plants`, `diary`, `water`, `water_row`, `pick` or `move_plant` rep
 - **Flowers.** A daisy opens after 4 damp nights, a tulip 5, a vine 6 and a sunflower 8. It stays open until it's picked, and can then grow another.
 - **Vines** send a runner to a free bed beside them every 6 damp nights. A picked vine flowers again with its next runner, which may be the next morning, or when that's due if it has no room for one.
 - **Crosses.** A flower that opens beside another open one seeds the nearest free bed. The seedling has its species, and a color from both: red and yellow make orange. With no bed free, it gets a pot if it's a kind that the garden doesn't have. Vines and potted plants don't cross.
-- **Late news** can shift a planting, turn a move aside or undo it, and change or undo runners, seedlings and diary entries. Care, like a move, stays with the plant that it was for. A wild plant's `id` may get another day or bed, so use `id.origin` to follow it. Late news never takes from a basket. If both picked the same flower, both keep it.
+- **Late news** can shift a planting, turn a move aside or undo it, and change or undo runners, seedlings and diary entries. A wild plant's `id` may get another day or bed, so use `id.origin` to follow it. Late news never takes from a basket. If both picked the same flower, both keep it.
 - **Earlier dates** are allowed, as after a flight west. So turning the clock back can pick a flower again, and each pick is kept. It can also take a wild plant before the other person placed it.
 
+## Which plant gets your care
+Care for a planting goes to that planting, wherever it is. But a rewritten history can't always settle which wild plant is the same one, so waterings, rows, picks and moves share one rule. Of the young of the chosen plant's mother and color that have come up by the action's day, care goes to:
+1. the one with the birthday that you saw;
+2. or else the one in the same place in their birth order, but only if it came up before that birthday;
+3. or else none, and a pick stays in the basket.
+
+The rule has limits:
+- A mother that's wild herself is known by birth order alone. If late news changes her place in it, or an ancestor's, care for her young goes to those of the plant that now has that place, or to none.
+- If late news delays your plant, the care that you gave it before the mail is lost.
+- If late news leaves no plant with that birthday, an older sibling can get the care, even one that you never saw.
+
+Older saves follow this rule too, and change only where it chooses differently than birth order alone did.
+
 ## What's proved
-These proofs know a wild plant only by its lineage, as in "the first runner of that vine". They don't show that this is still the plant that you chose once late news has come, and sometimes it isn't. If the news adds or undoes an older runner or seedling of the same mother and color, your watering, pick or move can go to a sibling or be lost, and the diary follows suit. REVIEWS.md has cases of this bug.
+Here, the plant that an action is for is the one that the rule above finds.
 
 **Actions and baskets**
 - Two gardens that have received the same actions are exactly alike, and receiving an action again changes nothing. `actions()` lists each once, by day and turn.
@@ -71,7 +84,7 @@ These proofs know a wild plant only by its lineage, as in "the first runner of t
 
 **Plants**
 - Every planting is in the garden from its day on, exactly once, and every plant that isn't wild was really planted by then.
-- No two plants share a name, a bed or a pot. Nothing is in a pot while a bed is free, until someone moves a plant to a pot.
+- No two plants share a name, a bed or a pot, and no two with one mother and color share a birthday. Nothing is in a pot while a bed is free, until someone moves a plant to a pot.
 - A planting is shown as its sower's. A wild plant is shown as someone's only if they had moved it to a bed by then.
 - As the days are replayed, no action moves a plant while it's the other person's, and no night moves any. Late news or an earlier date can still change which bed their plant got.
 - A plant is shown as damp for three days from its planting, and from each watering after it came up. It's never damp unless it was planted or watered, alone or in a row, on that day or the two before.
@@ -84,6 +97,7 @@ Each of these is proved of the step by itself. That the replay takes the right s
 - A move loses, doubles and sets back no plant. It touches only the chosen plant and the one in the chosen bed.
 - A moved plant goes where it was sent, unless it or that bed's plant is the other person's. A wild plant becomes the mover's only if it was the chosen one, and reached a different bed.
 - Watering a plant or cutting its flower touches no other plant.
+- Care goes to the plant that the rule finds. So it never passes over one with the chosen plant's mother, color and birthday, and never goes to one that came up later.
 
 **The diary**
 - Each entry thanks the other person, and only for plants that it names and that began on an earlier day.
@@ -100,7 +114,7 @@ Each of these is proved of the step by itself. That the replay takes the right s
 - Where a move goes when late news turns it aside, that a swapped plant takes the other's old place, and that `plants` shows each move and each placed plant's owner.
 - That watering a row changes nothing else about today's plants, so that the row still holds just the ones that were watered, and that it earns the same thanks as watering each.
 - Which reason a refused `plant`, `water` or `pick` gives, and that a basket is oldest first.
-- That a save from before moves gives what it gave then.
+- That one save from before moves gives what it gave then.
 - That a long history loads quickly when it's passed in one call, whatever its order.
 - The diary's wording, and the Rust caller.
 

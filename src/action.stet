@@ -18,7 +18,7 @@ pub type Turn = u32
 pub type Origin = sown(gardener: Gardener, turn: Turn) | wild(Lineage)
 
 // Names a plant by how it began. `bed` is where it was meant to grow, which may not be where it is.
-// Late news can change a wild plant's `day` and `bed`, so it's recognized by its lineage alone.
+// A planting's name never changes. Late news can change a wild plant's `day`, `bed` and `origin`.
 pub data PlantId { day: Day, origin: Origin, bed: Bed, seed: Seed }
 
 // The planting that a plant descends from, and each step from mother to offspring since.
@@ -40,6 +40,18 @@ pub fn PlantId.lineage(self) -> Lineage {
 }
 
 pub fn Lineage.then(self, birth: Birth) -> Lineage { Lineage { ..self, births: @births + [birth] } }
+
+// True if both are wild, and have the same mother and color.
+pub fn PlantId.is_sibling_of(self, other: PlantId) -> Bool {
+  :wild(ours) = @origin else return false
+  :wild(theirs) = other.origin else return false
+  if ours.planting != theirs.planting or ours.births.size != theirs.births.size { return false }
+
+  last = ours.births.size - 1
+  last >= 0
+    and ours.births[last].color == theirs.births[last].color
+    and ours.births[..last] == theirs.births[..last]
+}
 
 // Care names a plant and not its bed, so that it follows the plant if late news shifts it.
 // A new case goes last, since an app may have saved these by their positions.

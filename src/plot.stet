@@ -405,7 +405,8 @@ fn Plot.next_origin(self, mother: PlantId, color: Color) -> Origin {
   }
 }
 
-// Late news can change when and where a wild plant came up, so those aren't compared.
+// The plant that a gardener saw as `id`. Late news can change a wild plant's bed, birthday and
+// birth order. The birthday counts first, since adding or undoing a sibling leaves that alone.
 fn Plot.find(self, id: PlantId) -> Int? {
   claim if result is some(at) { 0 <= at < @plants.size }
   claim every at, plant in @plants { (result == at) == @is_meant(id, plant.id) }
@@ -418,10 +419,17 @@ fn Plot.find(self, id: PlantId) -> Int? {
 
   claim if result is some(at) { @plants[at].id.day <= id.day }
 
-  match id.origin {
-    :sown(_, _) => @plants.find_where(plant => plant.id == id)
-    :wild(_) => @plants.find_where(plant => plant.id.origin == id.origin)
+  older = @plants.partition_point(plant => plant.id.day < id.day)
+  for at in older..@plants.size {
+    invariant every i in older..at { not is_same_start(id, @plants[i].id) }
+
+    other = @plants[at].id
+    if other.day > id.day { break }
+    if other == id or other.is_sibling_of(id) { return at }
   }
+
+  if id.origin is :sown(_, _) { return none }
+  @plants[..older].find_where(plant => plant.id.origin == id.origin)
 }
 
 // The nearest free bed, or else the first empty pot.
