@@ -11,7 +11,7 @@ import ./src/log { ActionLog }
 import ./src/replay { helped_up, replay }
 import ./src/seed { Seed }
 import ./src/thanks {
-  cared_for, gave_rise_to, has_offspring, has_true_lineage, involves, is_sower, may_water,
+  cared_for, gave_rise_to, has_offspring, has_true_lineage, involves, is_meant, is_sower, may_water,
   nights_owed, surely_waters, was_any_potted, was_moved, was_picked, was_sown,
 }
 
@@ -97,13 +97,19 @@ export fn Garden.plant(edit self, gardener: Gardener, today: Day, bed: Bed, seed
 // Waters one of today's plants, and returns the action to send to the other device.
 export fn Garden.water(edit self, gardener: Gardener, today: Day, id: PlantId) -> Action
     fails Refusal {
-  // Any plant that's shown can be watered.
-  claim succeeds
-    == ((old self).plants(today).any(plant => plant.id == id)
-      and not (old self).is_out_of_turns(today))
+  spec shown = (old self).plants(today)
 
-  claim if succeeds {
-    is_recorded(old self, self, result, gardener, today, :water(id))
+  // Any plant that's shown can be watered, and it's recorded under the name that's shown.
+  claim if not shown.any(plant => is_chosen(plant, id, today, shown)) {
+    fails :no_such_plant
+  } else if (old self).is_out_of_turns(today) {
+    fails :no_turns_left
+  } else {
+    succeeds and every plant in shown {
+      if is_chosen(plant, id, today, shown) {
+        is_recorded(old self, self, result, gardener, today, :water(plant.id))
+      }
+    }
   }
 
   claim if fails { identical(self, old self) }
@@ -148,13 +154,21 @@ export fn Garden.water_row(edit self, gardener: Gardener, today: Day, row: Row) 
 // Picks a flower that's open today, and returns the action to send to the other device.
 export fn Garden.pick(edit self, gardener: Gardener, today: Day, id: PlantId) -> Action
     fails Refusal {
-  // Any flower that's shown as open can be picked.
-  claim succeeds
-    == ((old self).plants(today).any(plant => plant.id == id and plant.stage == :open)
-      and not (old self).is_out_of_turns(today))
+  spec shown = (old self).plants(today)
 
-  claim if succeeds {
-    is_recorded(old self, self, result, gardener, today, :pick(id))
+  // Any flower that's shown as open can be picked.
+  claim if not shown.any(plant => is_chosen(plant, id, today, shown)) {
+    fails :no_such_plant
+  } else if shown.any(plant => is_chosen(plant, id, today, shown) and plant.stage != :open) {
+    fails :not_open
+  } else if (old self).is_out_of_turns(today) {
+    fails :no_turns_left
+  } else {
+    succeeds and every plant in shown {
+      if is_chosen(plant, id, today, shown) {
+        is_recorded(old self, self, result, gardener, today, :pick(plant.id))
+      }
+    }
   }
 
   claim if fails { identical(self, old self) }
@@ -174,9 +188,11 @@ export fn Garden.move_plant(
   spec shown = (old self).plants(today)
 
   // It's refused for the first of these reasons that holds, and for no other.
-  claim if not shown.any(plant => plant.id == id) {
+  claim if not shown.any(plant => is_chosen(plant, id, today, shown)) {
     fails :no_such_plant
-  } else if shown.any(plant => plant.id == id and plant.owner == gardener.other()) {
+  } else if shown.any(
+    plant => is_chosen(plant, id, today, shown) and plant.owner == gardener.other()
+  ) {
     fails :others_plant
   } else if to is :bed(bed)
       and shown.any(plant => plant.place == :bed(bed) and plant.owner == gardener.other()) {
@@ -184,7 +200,11 @@ export fn Garden.move_plant(
   } else if (old self).is_out_of_turns(today) {
     fails :no_turns_left
   } else {
-    succeeds and is_recorded(old self, self, result, gardener, today, :move(id, to))
+    succeeds and every plant in shown {
+      if is_chosen(plant, id, today, shown) {
+        is_recorded(old self, self, result, gardener, today, :move(plant.id, to))
+      }
+    }
   }
 
   claim if fails { identical(self, old self) }
@@ -376,6 +396,11 @@ fn Garden.record(edit self, gardener: Gardener, day: Day, deed: Deed) -> Action 
 }
 
 spec fn names_of(plants: [Plant]) -> [PlantId] { plants.map(plant => plant.id) }
+
+// Of the plants that are shown today, this is the one that a gardener saw as `id`.
+spec fn is_chosen(plant: Plant, id: PlantId, today: Day, shown: [Plant]) -> Bool {
+  is_meant(id, today, plant.id, names_of(shown))
+}
 
 spec fn Garden.knows(self, action: Action) -> Bool { @log.actions.has(action) }
 

@@ -2,7 +2,7 @@
 // and more than once.
 
 import random
-import ../garden { Flower, Garden, Plant }
+import ../garden { Flower, Garden, Plant, Refusal }
 import ../src/action { Action, Day, Deed, Gardener, PlantId }
 import ../src/bed { Destination, Row, all_beds, rows }
 import ../src/diary { Care, Entry }
@@ -210,17 +210,57 @@ test "watering a row on any date does just what watering each of its plants does
   }
 }
 
-// The same action, with the names that its plants have now. Late news may have left it none.
-fn as_meant(action: Action, names: [PlantId]) -> Action? {
-  deed: Deed = match action.deed {
-    :plant(_, _) => action.deed
+fn attempt(edit garden: Garden, gardener: Gardener, day: Day, deed: Deed) -> (Action?, Refusal?) {
+  action = match deed {
+    :water(id) => garden.water(gardener, day, id)
+    :pick(id) => garden.pick(gardener, day, id)
+    :move(id, to) => garden.move_plant(gardener, day, id, to)
+    :plant(_, _) | :water_row(_) => panic("its call takes no name")
+  } catch refusal {
+    return (none, refusal)
+  }
+
+  (action, none)
+}
+
+test "a call with a name from before the mail does just what it would with today's name" {
+  seed = u32(each(0..25))
+  season = play(seed, true)
+  var garden = copy season.gardens[0], rng = random.new(seed)
+  for gardener in Gardener.all {
+    before_mail = season.done.filter(action => action.gardener == gardener or action.day < 20)
+    for kept in garden_of(before_mail).plants(last_day) {
+      day = Day(30 + rng.below(last_day - 29))
+      deeds: List<Deed> = [
+        :water(kept.id),
+        :pick(kept.id),
+        :move(kept.id, any_destination(edit rng)),
+      ]
+      for deed in deeds {
+        var loaded = garden_of(garden.actions())
+        names = loaded.plants(day).map(plant => plant.id)
+        outcome = attempt(edit garden, gardener, day, deed)
+        if as_meant(deed, names) is some(renamed) {
+          expect outcome == attempt(edit loaded, gardener, day, renamed)
+        } else {
+          expect outcome.1 == :no_such_plant
+        }
+
+        expect garden.actions() == loaded.actions()
+      }
+    }
+  }
+}
+
+// The same deed, with the names that its plants have now. Late news may have left it none.
+fn as_meant(deed: Deed, names: [PlantId]) -> Deed? {
+  match deed {
+    :plant(_, _) => deed
     :water(id) => :water(names[try meant_among(names, id)])
     :pick(id) => :pick(names[try meant_among(names, id)])
     :move(id, to) => :move(names[try meant_among(names, id)], to)
     :water_row(ids) => :water_row(ids.filter_map(id => names[try meant_among(names, id)]))
   }
-
-  Action { ..action, deed }
 }
 
 // Planting counts as watering.
@@ -271,7 +311,8 @@ fn is_earned(care: Care, entry: Entry, done: [Action], diary: [Entry]) -> Bool {
 test "the diary thanks the other person only for what they had done by then" {
   season = play(u32(each(0..25)), each(false, true))
   names = season.gardens[0].plants(last_day).map(plant => plant.id)
-  actions = season.done.filter_map(action => as_meant(action, names))
+  actions =
+    season.done.filter_map(action => Action { ..action, deed: try as_meant(action.deed, names) })
   for reader in Gardener.all {
     diary = season.gardens[0].diary(reader, last_day)
     expect not diary.is_empty()
