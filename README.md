@@ -55,7 +55,7 @@ Each call of `plants`, `diary`, `water`, `water_row`, `pick` or `move_plant` rep
 - **Flowers.** A daisy opens after 4 damp nights, a tulip 5, a vine 6 and a sunflower 8. It stays open until it's picked, and can then grow another.
 - **Vines** send a runner to a free bed beside them every 6 damp nights. A picked vine flowers again with its next runner, which may be the next morning, or when that's due if it has no room for one.
 - **Crosses.** A flower that opens beside another open one seeds the nearest free bed. The seedling has its species, and a color from both: red and yellow make orange. With no bed free, it gets a pot if it's a kind that the garden doesn't have. Vines and potted plants don't cross.
-- **Late news** can shift a planting, turn a move aside or undo it, and change or undo runners, seedlings and diary entries. A wild plant's `id` may get another day or bed, so use `id.origin` to follow it. Late news never takes from a basket. If both picked the same flower, both keep it.
+- **Late news** can shift a planting, turn a move aside or undo it, and change or undo runners, seedlings and diary entries. Late news never takes from a basket. If both picked the same flower, both keep it.
 - **Earlier dates** are allowed, as after a flight west. So turning the clock back can pick a flower again, and each pick is kept. It can also take a wild plant before the other person placed it.
 
 ## Which plant gets your care
@@ -71,14 +71,21 @@ The rule has limits:
 
 Older saves follow this rule too, and change only where it chooses differently than birth order alone did.
 
+## Following a plant in your app
+- **A planting's** whole `id` is its own, and never changes. Its `id.origin` isn't enough, since plantings of different days can share one.
+- **A wild plant's** whole `id` is its own too, but lasts only until the garden gets an action that's dated before its birthday, by mail or from a clock turned back. That can change its `day`, `bed` and `origin`, give its `origin` to a sibling, or undo it. So no part is a lasting key. Read `plants` again, and find it by the rule above.
+
+`water`, `pick` and `move_plant` recognize a name from before the mail by that rule. The action that they return has the name that the plant has now. A flower in a basket keeps the name that it was picked under.
+
 ## What's proved
 Here, the plant that an action is for is the one that the rule above finds.
 
 **Actions and baskets**
 - Two gardens that have received the same actions are exactly alike, and receiving an action again changes nothing. `actions()` lists each once, by day and turn.
 - A basket has exactly the flowers of that gardener's known picks, each once, and no call forgets one.
-- When `plant`, `water`, `pick`, `water_row` or `move_plant` succeeds, it adds the action that was asked for and no other, with a turn after all that were known of its day. When it's refused, nothing changes.
-- `plant`, `water` and `pick` are refused just when the day's last turn has been used, or `plants(today)` doesn't show the plant to water or the open flower to pick. So a planting is never refused for want of room.
+- When `plant`, `water`, `pick`, `water_row` or `move_plant` succeeds, it adds the action that was asked for and no other, with the names that `plants(today)` shows, and a turn after all that were known of its day. When it's refused, nothing changes.
+- A planting is refused just when the day's last turn has been used, and so never for want of room.
+- `water` and `pick` are refused for the first of these that holds, and otherwise never: `plants(today)` doesn't show the plant, shows no open flower on the one to pick, or the day's last turn has been used.
 - A move is refused for the first of these that holds, and otherwise never: `plants(today)` doesn't show the plant, shows it as the other person's, or shows one of theirs in the bed, or the day's last turn has been used.
 - Watering a row is refused for the first of these that holds, and otherwise never: `plants(today)` shows no plant in it, or the day's last turn has been used. Its one action names just the plants that were shown there, and none of them is then shown as dry.
 
@@ -113,7 +120,7 @@ Each of these is proved of the step by itself. That the replay takes the right s
 - When plants open, spread and cross, and how a mother's offspring are numbered.
 - Where a move goes when late news turns it aside, that a swapped plant takes the other's old place, and that `plants` shows each move and each placed plant's owner.
 - That watering a row changes nothing else about today's plants, so that the row still holds just the ones that were watered, and that it earns the same thanks as watering each.
-- Which reason a refused `plant`, `water` or `pick` gives, and that a basket is oldest first.
+- Which reason a refused `plant` gives, and that a basket is oldest first.
 - That one save from before moves gives what it gave then.
 - That a long history loads quickly when it's passed in one call, whatever its order.
 - The diary's wording, and the Rust caller.

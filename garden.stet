@@ -8,6 +8,7 @@ import ./src/bed { Bed, Destination, Place, Row }
 import ./src/diary { Credit, Entry, Event }
 import ./src/growth { Stage }
 import ./src/log { ActionLog }
+import ./src/plot { Occupant, Plot }
 import ./src/replay { helped_up, replay }
 import ./src/seed { Seed }
 import ./src/thanks {
@@ -114,8 +115,8 @@ export fn Garden.water(edit self, gardener: Gardener, today: Day, id: PlantId) -
 
   claim if fails { identical(self, old self) }
 
-  _ = look_up(@plants(today), id)
-  @record(gardener, today, :water(id))
+  plant = look_up(replay(@log.actions, today).plot, id)
+  @record(gardener, today, :water(plant.id))
 }
 
 // Waters all of today's plants in a row, and returns the one action to send to the other device.
@@ -173,8 +174,9 @@ export fn Garden.pick(edit self, gardener: Gardener, today: Day, id: PlantId) ->
 
   claim if fails { identical(self, old self) }
 
-  if look_up(@plants(today), id).stage != :open { fail :not_open }
-  @record(gardener, today, :pick(id))
+  plant = look_up(replay(@log.actions, today).plot, id)
+  if plant.growth.stage != :open { fail :not_open }
+  @record(gardener, today, :pick(plant.id))
 }
 
 // Moves one of today's plants, and returns the action to send to the other device.
@@ -209,14 +211,22 @@ export fn Garden.move_plant(
 
   claim if fails { identical(self, old self) }
 
-  plants = @plants(today)
+  plot = replay(@log.actions, today).plot
+  chosen = look_up(plot, id)
+  prove if @plants(today) returns plants {
+    every at, plant in plants {
+      is_chosen(plant, id, today, plants) == (plot.plants[at] == chosen)
+    }
+  }
+
   other = gardener.other()
-  if look_up(plants, id).owner == other { fail :others_plant }
-  if to is :bed(bed) and plants.any(plant => plant.place == :bed(bed) and plant.owner == other) {
+  if chosen.owner() == other { fail :others_plant }
+  if to is :bed(bed)
+      and plot.plants.any(plant => plant.place == :bed(bed) and plant.owner() == other) {
     fail :others_bed
   }
 
-  @record(gardener, today, :move(id, to))
+  @record(gardener, today, :move(chosen.id, to))
 }
 
 // All that a gardener has picked, oldest first. It doesn't depend on the date or on the replay.
@@ -384,8 +394,10 @@ export fn Garden.diary(self, reader: Gardener, today: Day) -> List<Entry> {
   entries
 }
 
-fn look_up(plants: [Plant], id: PlantId) -> Plant fails Refusal {
-  plants.first_where(plant => plant.id == id) else fail :no_such_plant
+// The app may have kept `id` from before the mail, so it's looked up just as in a replay.
+fn look_up(plot: Plot, id: PlantId) -> Occupant fails Refusal {
+  at = plot.find(id) else fail :no_such_plant
+  plot.plants[at]
 }
 
 fn Garden.record(edit self, gardener: Gardener, day: Day, deed: Deed) -> Action fails Refusal {

@@ -407,7 +407,7 @@ fn Plot.next_origin(self, mother: PlantId, color: Color) -> Origin {
 
 // The plant that a gardener saw as `id`. Late news can change a wild plant's bed, birthday and
 // birth order. The birthday counts first, since adding or undoing a sibling leaves that alone.
-fn Plot.find(self, id: PlantId) -> Int? {
+pub fn Plot.find(self, id: PlantId) -> Int? {
   claim if result is some(at) { 0 <= at < @plants.size }
   claim every at, plant in @plants { (result == at) == @is_meant(id, plant.id) }
 

@@ -70,7 +70,7 @@ fn a_flower_is_kept_though_the_other_had_picked_it_first() -> Outcome {
 }
 
 #[test]
-fn a_runner_keeps_its_origin_and_its_water_when_late_news_moves_it() -> Outcome {
+fn a_runner_keeps_its_water_and_answers_to_its_old_name_when_late_news_moves_it() -> Outcome {
     let (mut home, mut away) = (Garden::new()?, Garden::new()?);
     home.plant(Child, 0, &CORNER, &Seed { species: Species::Vine, color: Color::Blue })?;
     let vine = home.plants(3)?.remove(0).id;
@@ -84,6 +84,7 @@ fn a_runner_keeps_its_origin_and_its_water_when_late_news_moves_it() -> Outcome 
     assert_eq!(moved.place, Place::Bed(Bed { column: 0, row: 1 }));
     assert_eq!(moved.id.origin, runner.origin);
     assert!(moved.is_damp);
+    assert_eq!(away.water(Parent, 7, &runner)?.deed, Deed::Water(moved.id));
     Ok(())
 }
 
