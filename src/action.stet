@@ -73,6 +73,16 @@ pub fn comes_before(a: Action, b: Action) -> Bool {
   a != b and a.key() < b.key()
 }
 
+// Those that are dated before that day.
+pub fn before_day(actions: [Action], day: Day) -> [Action] {
+  proved require actions.strictly_sorted(comes_before)
+
+  claim result.size <= actions.size and result == actions[..result.size]
+  claim every at, action in actions { (at < result.size) == (action.day < day) }
+
+  actions[..actions.partition_point(action => action.day < day)]
+}
+
 type SpotKey = (Int, Int, Int, Int)
 type LineageKey = (Int, Int, Int, SpotKey, List<(Int, Int)>)
 type PlantKey = (Int, Bool, SpotKey, LineageKey)

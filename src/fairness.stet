@@ -3,6 +3,19 @@
 part of replay
 
 // What holds all through a replay, once the first `done` actions have been applied.
+pub spec fn History.is_replay_of(self, actions: [Action], done: Int, today: Day) -> Bool {
+  0 <= done <= actions.size
+    and (every plant in @plot.plants {
+      plant.id.origin is :wild(_) or was_sown(actions[..done], plant.id)
+    })
+    and (every action in actions[..done] {
+      if action.deed is :plant(bed, seed) { @plot.holds(action.sown(bed, seed)) }
+    })
+    and (@plot.pots_only_when_full() or was_any_potted(actions, today))
+    and @is_fair(actions, @plot.names(), done, today)
+}
+
+// The diary's claims come from this, which each night and each action keeps true.
 spec fn History.is_fair(self, actions: [Action], names: [PlantId], done: Int, today: Day) -> Bool {
   @has_fair_starts(today)
     and @credits_starts_fairly(today)
@@ -327,4 +340,57 @@ proof fn new_names_are_fair(
   same_plants_are_meant(names, more, today)
   prove history.names_plants_truly(actions, more)
   prove history.credits_moves_fairly(actions, more, today)
+}
+
+spec fn is_past_of(earlier: [Action], actions: [Action], today: Int) -> Bool {
+  earlier.is_prefix_of(actions) and is_quiet(actions, earlier.size, today - 1, today)
+}
+
+proof fn later_actions_owe_nothing(
+  earlier: [Action],
+  actions: [Action],
+  names: [PlantId],
+  helper: Gardener,
+  id: PlantId,
+  day: Int,
+  today: Int,
+) {
+  require is_past_of(earlier, actions, today), day <= today
+  decreases day
+
+  claim nights_owed(earlier, names, helper, id, day) == nights_owed(actions, names, helper, id, day)
+
+  if day > id.day {
+    later_actions_owe_nothing(earlier, actions, names, helper, id, day - 1, today)
+  }
+}
+
+// This is why a morning can be worked out from the earlier days' actions alone.
+proof fn later_actions_are_fair(
+  history: History,
+  earlier: [Action],
+  actions: [Action],
+  names: [PlantId],
+  today: Day,
+) {
+  require is_past_of(earlier, actions, today), history.is_fair(earlier, names, earlier.size, today)
+
+  claim history.is_fair(actions, names, earlier.size, today)
+
+  prove every helper: Gardener {
+    every id: PlantId {
+      every day: Day {
+        if day <= today {
+          nights_owed(earlier, names, helper, id, day)
+            == nights_owed(actions, names, helper, id, day)
+        }
+      }
+    }
+  } by {
+    if day <= today {
+      later_actions_owe_nothing(earlier, actions, names, helper, id, day, today)
+    }
+  }
+
+  prove history.counts_water(actions, names, earlier.size, today)
 }

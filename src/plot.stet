@@ -112,6 +112,12 @@ pub spec fn Plot.is_meant(self, named: PlantId, id: PlantId) -> Bool {
   is_meant(named, named.day, id, @names())
 }
 
+pub spec fn Plot.has_wild_of(self, other: Plot) -> Bool {
+  every id: PlantId {
+    if id.origin is :wild(_) { @holds(id) == other.holds(id) }
+  }
+}
+
 pub spec fn Plot.is_taken(self, bed: Bed) -> Bool { @plants.any(plant => plant.place == :bed(bed)) }
 
 pub spec fn Plot.is_full(self) -> Bool {

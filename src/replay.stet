@@ -1,6 +1,6 @@
 // Works out the garden's history from its actions, always from the beginning.
 
-import ./action { Action, Day, Gardener, PlantId, comes_before }
+import ./action { Action, Day, Gardener, PlantId, before_day, comes_before }
 import ./diary { Event, Happening }
 import ./growth { damp_nights }
 import ./night { is_birth, is_night, pass_night }
@@ -36,34 +36,44 @@ pub fn replay(actions: [Action], today: Day) -> History {
   claim every plant in result.plot.plants { plant.id.day <= today }
   claim result.plot.pots_only_when_full() or was_any_potted(actions, today)
 
-  var history = History { plot: Plot.new(), events: [] }, day: Day = 0
-  spec var done = 0
-  for at, action in actions {
-    invariant every plant in history.plot.plants {
-      plant.id.origin is :wild(_) or (plant.id.day <= today and was_sown(actions[..at], plant.id))
-    }
+  // Wild plants come up only at night.
+  claim result.plot.has_wild_of(morning_of(before_day(actions, today), today).plot)
 
-    invariant every earlier in actions[..at] {
-      if earlier.day <= today and earlier.deed is :plant(bed, seed) {
-        history.plot.holds(earlier.sown(bed, seed))
-      }
-    }
+  earlier = before_day(actions, today)
+  var history = morning_of(earlier, today)
+  proof later_actions_are_fair(history, earlier, actions, history.plot.names(), today)
+  spec morning = history.plot
+  var done = earlier.size
+  while done < actions.size and actions[done].day == today {
+    invariant earlier.size <= done <= actions.size and is_quiet(actions, done, today, today)
+    invariant history.is_replay_of(actions, done, today)
+    invariant history.plot.has_wild_of(morning)
 
-    invariant done <= at and (done == at or actions[done].day > today)
-    invariant history.plot.pots_only_when_full() or was_any_potted(actions, today)
-
-    // The diary's claims come from this, which each night and each action keeps true.
-    invariant history.is_fair(actions, history.plot.names(), done, day)
-
-    if action.day > today { continue }
-    history.pass_nights(day, action.day, proof_only(actions), proof_only(done))
-    day = action.day
-    history.apply(action, proof_only(actions), proof_only(done))
-    spec done += 1
+    history.apply(actions[done], proof_only(actions), proof_only(done))
+    done += 1
   }
 
-  history.pass_nights(day, today, proof_only(actions), proof_only(done))
   proof counted_water_is_damp(history, actions, history.plot.names(), done, today)
+  history
+}
+
+// The garden before any of today's actions.
+pub fn morning_of(earlier: [Action], today: Day) -> History {
+  proved require earlier.strictly_sorted(comes_before) and earlier.all(action => action.day < today)
+
+  claim result.is_replay_of(earlier, earlier.size, today)
+
+  var history = History { plot: Plot.new(), events: [] }, day: Day = 0
+  for done, action in earlier {
+    invariant history.is_replay_of(earlier, done, day)
+    invariant day <= today and is_quiet(earlier, done, day, day)
+
+    history.pass_nights(day, action.day, proof_only(earlier), proof_only(done))
+    day = action.day
+    history.apply(action, proof_only(earlier), proof_only(done))
+  }
+
+  history.pass_nights(day, today, proof_only(earlier), proof_only(earlier.size))
   history
 }
 
