@@ -44,7 +44,16 @@ fn main() -> Result<(), Box<dyn std::error::Error>> {
 
 A day is a `u32`, counted from any start that both phones agree on. Both need the same version of the library, or their gardens may differ, so update both together. Older saves still load. `receive` trusts its actions, so the app has to check who sent them. For serde's traits on `Action`, build with `--serde`.
 
-Each call of `plants`, `diary`, `water`, `water_row`, `pick` or `move_plant` replays the whole history. That took up to 4 ms with 12,000 actions over a year, and 40 ms with 80,000 over three. So keep the result between frames.
+Each call of `plants`, `diary`, `water_row`, `pick` or `move_plant` replays the whole history, so keep the result between frames. `water` needs no replay for a planting, and one for all of a day's wild plants, unless an action with an earlier date arrives in between. These times are from an x86-64 Linux machine:
+
+| Garden | Actions | Plants | One replay | Watering each plant once |
+|-|-|-|-|-|
+| 24 plantings, tended for three years | 8,700 | 31 | 1 ms | 2 ms |
+| A seed a day for two years | 89,000 | 737 | 12 ms | 35 ms |
+| A seed a day for three years | 200,000 | 1,102 | 30 ms | 60 ms |
+| Three seeds a day for two years | 268,000 | 2,192 | 80 ms | 90 ms |
+| Every runner of 12 vines potted, for three years | 6,600 | 2,196, nearly all wild | 0.15 s | 0.15 s |
+| The same, with each pot watered every 15 days | 85,000 | 2,196, nearly all wild | 0.2 to 0.3 s | 0.2 to 0.3 s |
 
 ## How the garden grows
 - **Beds.** There are 6 by 4, and any number of pots. If you plant where the other person's plant stands, yours goes to the nearest free bed, or else to a pot. If it's your own plant or nobody's, that moves instead, so a full garden can still change.
@@ -81,9 +90,9 @@ Older saves follow this rule too, and change only where it chooses differently t
 Here, the plant that an action is for is the one that the rule above finds.
 
 **Actions and baskets**
-- Two gardens that have received the same actions are exactly alike, and receiving an action again changes nothing. `actions()` lists each once, by day and turn.
+- Two gardens that have received the same actions have exactly the same plants, baskets, diaries and save, and receiving an action again changes nothing. `actions()` lists each once, by day and turn.
 - A basket has exactly the flowers of that gardener's known picks, each once, and no call forgets one.
-- When `plant`, `water`, `pick`, `water_row` or `move_plant` succeeds, it adds the action that was asked for and no other, with the names that `plants(today)` shows, and a turn after all that were known of its day. When it's refused, nothing changes.
+- When `plant`, `water`, `pick`, `water_row` or `move_plant` succeeds, it adds the action that was asked for and no other, with the names that `plants(today)` shows, and a turn after all that were known of its day. When it's refused, nothing is recorded.
 - A planting is refused just when the day's last turn has been used, and so never for want of room.
 - `water` and `pick` are refused for the first of these that holds, and otherwise never: `plants(today)` doesn't show the plant, shows no open flower on the one to pick, or the day's last turn has been used.
 - A move is refused for the first of these that holds, and otherwise never: `plants(today)` doesn't show the plant, shows it as the other person's, or shows one of theirs in the bed, or the day's last turn has been used.
@@ -122,7 +131,7 @@ Each of these is proved of the step by itself. That the replay takes the right s
 - That watering a row changes nothing else about today's plants, so that the row still holds just the ones that were watered, and that it earns the same thanks as watering each.
 - Which reason a refused `plant` gives, and that a basket is oldest first.
 - That one save from before moves gives what it gave then.
-- That a long history loads quickly when it's passed in one call, whatever its order.
+- That a long history loads quickly when it's passed in one call, whatever its order, and that watering many pots is quick.
 - The diary's wording, and the Rust caller.
 
 tests/model.tests is a slow, plain version of the rules. The plants and both diaries have to equal its own on every day of 100 random games. Half have late, shuffled and repeated mail, and half have crowded beds, wrong clocks and care for plants that never were. Each kind is played both with and without moves. Another 25 games have late mail, moves and watered rows. If you change a rule of growth, change it there too.

@@ -3,13 +3,13 @@
 // A panic would cost the app its handle.
 must only panic explicitly
 
-import ./src/action { Action, Day, Deed, Gardener, PlantId, Turn, comes_before }
+import ./src/action { Action, Day, Deed, Gardener, PlantId, Turn, before_day, comes_before }
 import ./src/bed { Bed, Destination, Place, Row }
 import ./src/diary { Credit, Entry, Event }
 import ./src/growth { Stage }
 import ./src/log { ActionLog }
 import ./src/plot { Occupant, Plot }
-import ./src/replay { helped_up, replay }
+import ./src/replay { helped_up, morning_of, replay }
 import ./src/seed { Seed }
 import ./src/thanks {
   cared_for, gave_rise_to, has_offspring, has_true_lineage, involves, is_meant, is_sower, may_water,
@@ -40,8 +40,21 @@ Refusal is Shown {
   }
 }
 
-// One device's copy of the garden. It holds only the actions, and works out the rest when asked.
-pub type Garden { log: ActionLog }
+// The plants before any of a day's actions.
+type Morning { day: Day, plot: Plot }
+
+// One device's copy of the garden. It holds the actions, and works out the rest when asked.
+pub type Garden {
+  log: ActionLog,
+  morning: Morning? = none,  // Kept so that watering many wild plants takes just one replay.
+}
+  // The kept morning is never out of date.
+  claim if @morning is some(kept) {
+    earlier = before_day(@log.actions, kept.day)
+    morning_of(earlier, kept.day) returns _
+      and identical(kept.plot, morning_of(earlier, kept.day).plot)
+  }
+
   // No call forgets an action, and so none loses a planting or a picked flower.
   claim every pub method {
     every action in old @log.actions { @knows(action) }
@@ -63,7 +76,16 @@ export fn Garden.receive(edit self, news: [Action]) {
   // Duplicates change nothing.
   claim if news.all(action => (old self).knows(action)) { identical(self, old self) }
 
-  @log.add(news)
+  if not @log.add(news) { return }
+  if @morning is some(kept) and news.any(action => action.day < kept.day) { @morning = none }
+
+  proof if @morning is some(kept) {
+    same_members_sorted(
+      before_day(old @log.actions, kept.day),
+      before_day(@log.actions, kept.day),
+      comes_before,
+    )
+  }
 }
 
 // Every action that's known, oldest first. It's all that the app has to save.
@@ -98,25 +120,25 @@ export fn Garden.plant(edit self, gardener: Gardener, today: Day, bed: Bed, seed
 // Waters one of today's plants, and returns the action to send to the other device.
 export fn Garden.water(edit self, gardener: Gardener, today: Day, id: PlantId) -> Action
     fails Refusal {
-  spec shown = (old self).plants(today)
-
   // Any plant that's shown can be watered, and it's recorded under the name that's shown.
-  claim if not shown.any(plant => is_chosen(plant, id, today, shown)) {
-    fails :no_such_plant
-  } else if (old self).is_out_of_turns(today) {
-    fails :no_turns_left
-  } else {
-    succeeds and every plant in shown {
-      if is_chosen(plant, id, today, shown) {
-        is_recorded(old self, self, result, gardener, today, :water(plant.id))
+  claim if (old self).plants(today) returns shown {
+    if not shown.any(plant => is_chosen(plant, id, today, shown)) {
+      fails :no_such_plant
+    } else if (old self).is_out_of_turns(today) {
+      fails :no_turns_left
+    } else {
+      succeeds and every plant in shown {
+        if is_chosen(plant, id, today, shown) {
+          is_recorded(old self, self, result, gardener, today, :water(plant.id))
+        }
       }
     }
   }
 
-  claim if fails { identical(self, old self) }
+  claim if fails { identical(@log, old @log) }
 
-  plant = look_up(replay(@log.actions, today).plot, id)
-  @record(gardener, today, :water(plant.id))
+  name = @name_today(id, today)
+  @record(gardener, today, :water(name))
 }
 
 // Waters all of today's plants in a row, and returns the one action to send to the other device.
@@ -174,7 +196,9 @@ export fn Garden.pick(edit self, gardener: Gardener, today: Day, id: PlantId) ->
 
   claim if fails { identical(self, old self) }
 
-  plant = look_up(replay(@log.actions, today).plot, id)
+  plot = replay(@log.actions, today).plot
+  proof if @plants(today) returns plants { chosen_is_meant(plot, plants, id, today) }
+  plant = look_up(plot, id)
   if plant.growth.stage != :open { fail :not_open }
   @record(gardener, today, :pick(plant.id))
 }
@@ -212,13 +236,8 @@ export fn Garden.move_plant(
   claim if fails { identical(self, old self) }
 
   plot = replay(@log.actions, today).plot
+  proof if @plants(today) returns plants { chosen_is_meant(plot, plants, id, today) }
   chosen = look_up(plot, id)
-  prove if @plants(today) returns plants {
-    every at, plant in plants {
-      is_chosen(plant, id, today, plants) == (plot.plants[at] == chosen)
-    }
-  }
-
   other = gardener.other()
   if chosen.owner() == other { fail :others_plant }
   if to is :bed(bed)
@@ -400,10 +419,46 @@ fn look_up(plot: Plot, id: PlantId) -> Occupant fails Refusal {
   plot.plants[at]
 }
 
+// A garden may have thousands of pots to water, one call each, so this avoids a replay for each.
+fn Garden.name_today(edit self, id: PlantId, today: Day) -> PlantId fails Refusal {
+  claim identical(@log, old @log)
+  claim if (old self).plants(today) returns shown {
+    if succeeds {
+      shown.any(plant => plant.id == result)
+        and every plant in shown { is_chosen(plant, id, today, shown) == (plant.id == result) }
+    } else {
+      fails :no_such_plant and not shown.any(plant => is_chosen(plant, id, today, shown))
+    }
+  }
+
+  if id.origin is :sown(gardener, turn) {
+    planting = Action { day: id.day, turn, gardener, deed: :plant(id.bed, id.seed) }
+    if id.day > today or not @log.has(planting) { fail :no_such_plant }
+    return id
+  }
+
+  proof if @plants(today) returns plants {
+    chosen_is_meant(morning_of(before_day(@log.actions, today), today).plot, plants, id, today)
+  }
+
+  if @morning is some(kept) and kept.day == today { return look_up(kept.plot, id).id }
+
+  plot = morning_of(before_day(@log.actions, today), today).plot
+  name = look_up(plot, id).id
+  @morning = Morning { day: today, plot }
+  name
+}
+
 fn Garden.record(edit self, gardener: Gardener, day: Day, deed: Deed) -> Action fails Refusal {
+  claim if (old self).is_out_of_turns(day) {
+    fails :no_turns_left and identical(self, old self)
+  } else {
+    succeeds and is_recorded(old self, self, result, gardener, day, deed)
+  }
+
   turn = @log.next_turn(day) else fail :no_turns_left
   action = Action { day, turn, gardener, deed }
-  @log.add([action])
+  @receive([action])
   action
 }
 
@@ -411,6 +466,7 @@ spec fn names_of(plants: [Plant]) -> [PlantId] { plants.map(plant => plant.id) }
 
 // Of the plants that are shown today, this is the one that a gardener saw as `id`.
 spec fn is_chosen(plant: Plant, id: PlantId, today: Day, shown: [Plant]) -> Bool {
+  opaque
   is_meant(id, today, plant.id, names_of(shown))
 }
 

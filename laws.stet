@@ -2,11 +2,20 @@
 
 part of garden
 
-// The two gardens are then the same value, so every question about them has the same answer.
-pub proof fn same_actions_make_the_same_garden(ours: Garden, theirs: Garden) {
+// They may have kept different mornings, but every question about them has the same answer. The
+// other calls' claims give their results in terms of these.
+pub proof fn same_actions_make_the_same_garden(
+  ours: Garden,
+  theirs: Garden,
+  gardener: Gardener,
+  day: Day,
+) {
   require every action: Action { ours.knows(action) == theirs.knows(action) }
 
-  claim identical(ours, theirs)
+  claim identical(ours.log, theirs.log) and ours.actions() == theirs.actions()
+  claim ours.plants(day) == theirs.plants(day)
+  claim ours.basket(gardener) == theirs.basket(gardener)
+  claim ours.diary(gardener, day) == theirs.diary(gardener, day)
 
   same_members_sorted(ours.log.actions, theirs.log.actions, comes_before)
 }
@@ -39,5 +48,20 @@ proof fn entries_match_events(events: [Event], reader: Gardener, entries: [Entry
     if helped_up(events, reader.other(), id) {
       entries.any(birth => birth.day == id.day and gave_rise_to(birth.happening, id))
     }
+  }
+}
+
+// A name stands for the same plant among those that are shown as in a plot with the same wild ones.
+proof fn chosen_is_meant(plot: Plot, shown: [Plant], id: PlantId, today: Day) {
+  require every plant in shown {
+    plant.id.day <= today and (plant.id.origin is :sown(_, _) or plot.holds(plant.id))
+  }
+
+  require every plant in plot.plants {
+    plant.id.origin is :sown(_, _) or names_of(shown).has(plant.id)
+  }
+
+  claim every plant in shown {
+    is_chosen(plant, id, today, shown) == plot.is_meant(id, plant.id)
   }
 }

@@ -10,8 +10,8 @@ pub type ActionLog { pub readonly actions: List<Action> }
 
 pub fn ActionLog.new() -> ActionLog { ActionLog { actions: [] } }
 
-// Adds the actions that aren't there already.
-pub fn ActionLog.add(edit self, news: [Action]) {
+// Adds the actions that aren't there already. Returns false if there were none.
+pub fn ActionLog.add(edit self, news: [Action]) -> Bool {
   claim every action: Action {
     @actions.has(action) == (news.has(action) or (old @actions).has(action))
   }
@@ -19,7 +19,7 @@ pub fn ActionLog.add(edit self, news: [Action]) {
   claim if news.all(action => (old @actions).has(action)) { identical(self, old self) }
 
   fresh = in_order(news.filter(action => not @has(action)))
-  if fresh.is_empty() { return }
+  if fresh.is_empty() { return false }
 
   // Inserting them one by one would move the rest of the log each time. So the stretch that they
   // fall in is sorted, and put back at once.
@@ -31,9 +31,10 @@ pub fn ActionLog.add(edit self, news: [Action]) {
   stretch = in_order(@actions[from..to] + fresh)
   proof stretch_fits(@actions, added, stretch, from, to)
   @actions.replace_range(from, to, stretch)
+  true
 }
 
-fn ActionLog.has(self, action: Action) -> Bool {
+pub fn ActionLog.has(self, action: Action) -> Bool {
   claim result == @actions.has(action)
 
   @actions.get(@place_for(action)) == action

@@ -1,7 +1,10 @@
 // An app may hold a plant's name while mail arrives, and then pass it to a call.
 
 import ../garden { Garden }
-import ./helpers { bed_at, in_bed, look_at, red_tulip, vine_and_runner, wild_plants }
+import ../src/action { PlantId }
+import ./helpers {
+  bed_at, blue_vine, in_bed, look_at, red_tulip, sow, vine_and_runner, wild_plants,
+}
 
 test "a name from before the mail finds a shifted runner, but not one that's undone" {
   var home = Garden.new(), away = Garden.new()
@@ -20,4 +23,36 @@ test "a name from before the mail finds a shifted runner, but not one that's und
   expect home.water(:child, 6, kept) fails :no_such_plant
   expect home.pick(:child, 6, kept) fails :no_such_plant
   expect home.move_plant(:child, 6, kept, :bed(bed_at(3, 3))) fails :no_such_plant
+}
+
+test "between two waterings of a runner, an action with an earlier date can rename or undo it" {
+  var garden = Garden.new()
+  (_, kept) = vine_and_runner(edit garden, :child, bed_at(0, 0))
+  expect garden.water(:child, 6, kept).deed == :water(kept)
+  expect garden.water(:child, 5, kept) fails :no_such_plant
+
+  _ = garden.plant(:child, 6, bed_at(1, 0), red_tulip)
+  expect garden.water(:child, 6, kept).deed == :water(kept)
+
+  _ = garden.plant(:child, 5, bed_at(1, 0), red_tulip)
+  expect garden.water(:child, 6, kept).deed == :water(PlantId { ..kept, bed: bed_at(0, 1) })
+
+  _ = garden.plant(:child, 5, bed_at(0, 1), red_tulip)
+  expect garden.water(:child, 6, kept) fails :no_such_plant
+}
+
+test "a planting answers only to its whole name" {
+  var garden = Garden.new()
+  tulip = sow(edit garden, :child, 1, bed_at(0, 0), red_tulip)
+  wrong = each(
+    PlantId { ..tulip, day: 2 },
+    PlantId { ..tulip, origin: :sown(:parent, 0) },
+    PlantId { ..tulip, origin: :sown(:child, 1) },
+    PlantId { ..tulip, origin: :wild(tulip.lineage()) },
+    PlantId { ..tulip, bed: bed_at(1, 0) },
+    PlantId { ..tulip, seed: blue_vine },
+  )
+
+  expect garden.water(:child, 2, wrong) fails :no_such_plant
+  expect garden.water(:child, 1, tulip).deed == :water(tulip)
 }
