@@ -426,15 +426,17 @@ pub fn Plot.find(self, id: PlantId) -> Int? {
   claim if result is some(at) { @plants[at].id.day <= id.day }
 
   older = @plants.partition_point(plant => plant.id.day < id.day)
+  if id.origin is :sown(_, _) {
+    return older + try @plants[older..].find_where(plant => plant.id == id)
+  }
+
   for at in older..@plants.size {
     invariant every i in older..at { not is_same_start(id, @plants[i].id) }
 
-    other = @plants[at].id
-    if other.day > id.day { break }
-    if other == id or other.is_sibling_of(id) { return at }
+    if @plants[at].id.day > id.day { break }
+    if @plants[at].id.is_sibling_of(id) { return at }
   }
 
-  if id.origin is :sown(_, _) { return none }
   @plants[..older].find_where(plant => plant.id.origin == id.origin)
 }
 
