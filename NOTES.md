@@ -1,8 +1,5 @@
 # Notes
 
-## Open questions
-- Should watering a row also reach a plant that late news puts in that row? For now it doesn't, since the gardener never chose that plant (rule 7). So after the mail, a watered row may hold a dry plant.
-
 ## Rules that must always hold
 1. When we have received the same actions, our gardens are exactly alike, whatever order they came in.
 2. A message that arrives twice changes nothing.

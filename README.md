@@ -3,10 +3,12 @@ A library for a Rust app, written in Stet. A parent and a child tend one garden,
 
 ## Run it
     stet release garden.stet --lib rust -o dist/rust
-    cargo run --manifest-path hosts/rust/Cargo.toml    # four weeks on two phones
+    cargo run --manifest-path hosts/rust/Cargo.toml    # four weeks on two devices
     cargo test --manifest-path hosts/rust/Cargo.toml
 
 To use it in your own app, add `stet_garden = { path = "dist/rust" }` to its dependencies.
+
+The crate runs only on the kind of system that built it, unless you name others with `--target`. It can be built for Linux on x86-64 or arm64, Windows, an Apple silicon Mac and wasm32. Android and iOS aren't among them.
 
 ```rust
 use stet_garden::Gardener::{Child, Parent};
@@ -40,9 +42,9 @@ fn main() -> Result<(), Box<dyn std::error::Error>> {
 | `plants(day)` | Returns each plant on that day, with its bed or pot, its stage, whether it's damp and whose it is. |
 | `basket(gardener)` | Returns every flower that they've picked. |
 | `diary(reader, day)` | Returns what the other's care has made possible. Entries are data, and print in English. |
-| `actions()` | Returns all that you need to save. To load it, pass it to a new garden's `receive`. |
+| `actions()` | Returns all that you need to save. To load it, pass it to a new garden's `receive`. Load a long save in one call, since many small ones can be slow. |
 
-A day is a `u32`, counted from any start that both phones agree on. Both need the same version of the library, or their gardens may differ, so update both together. Older saves still load. `receive` trusts its actions, so the app has to check who sent them. For serde's traits on `Action`, build with `--serde`.
+A day is a `u32`, counted from any start that both devices agree on. Both need the same version of the library, or their gardens may differ, so update both together. Older saves still load. `receive` trusts its actions, so the app has to check who sent them. For serde's traits on `Action`, build with `--serde`.
 
 Each call of `plants`, `diary`, `water_row`, `pick` or `move_plant` replays the whole history, so keep the result between frames. `water` needs no replay for a planting, and one for all of a day's wild plants, unless an action with an earlier date arrives in between. These times are from an x86-64 Linux machine:
 
@@ -60,12 +62,13 @@ Each call of `plants`, `diary`, `water_row`, `pick` or `move_plant` replays the 
 - **Whose plant.** A planting is its sower's. A wild plant is nobody's until someone moves it to a different bed, and is then theirs until it changes place in any other way. So potting a wild plant makes it nobody's.
 - **Moves.** You can move your own plant or nobody's to a bed or a pot, and it keeps its name, growth, water and flower. If the bed's plant is yours or nobody's, the two swap. You can't move the other person's plant, or take its bed. A potted plant comes back only by a move.
 - **Water.** Planting or watering keeps a plant damp for 3 nights. It grows on damp nights, and otherwise waits. Nothing dies.
-- **Rows.** Watering a row gives ordinary water to each plant that you see in it, whoever's it is. A potted plant is in no row. Those plants keep the water if a move or late news takes them out of the row, and a plant that's put there gets none.
+- **Rows.** Watering a row gives ordinary water to each plant that you see in it, whoever's it is. A potted plant is in no row. Those plants keep the water if a move or late news takes them out of the row, and a plant that a move or late news puts there gets none.
 - **Flowers.** A daisy opens after 4 damp nights, a tulip 5, a vine 6 and a sunflower 8. It stays open until it's picked, and can then grow another.
 - **Vines** send a runner to a free bed beside them every 6 damp nights. A picked vine flowers again with its next runner, which may be the next morning, or when that's due if it has no room for one.
 - **Crosses.** A flower that opens beside another open one seeds the nearest free bed. The seedling has its species, and a color from both: red and yellow make orange. With no bed free, it gets a pot if it's a kind that the garden doesn't have. Vines and potted plants don't cross.
-- **Late news** can shift a planting, turn a move aside or undo it, and change or undo runners, seedlings and diary entries. Late news never takes from a basket. If both picked the same flower, both keep it.
-- **Earlier dates** are allowed, as after a flight west. So turning the clock back can pick a flower again, and each pick is kept. It can also take a wild plant before the other person placed it.
+- **Late news** can shift a planting, turn a move aside or undo it, and change or undo runners, seedlings and diary entries. It can turn a move into a swap, even one that pots a plant. Late news never takes from a basket. If both picked the same flower, both keep it. A pick cuts whichever flower its plant has that day, even a later one than the picker saw.
+- **Earlier dates** are allowed, as after a flight west. So turning the clock back can pick a flower again, and each pick is kept. It can also take a wild plant before the other person placed it, and a planting with an earlier date can take the bed of one that's already known.
+- **An action dated far ahead** waits for its day, and can't be withdrawn. The app has to check clocks and senders.
 
 ## Which plant gets your care
 Care for a planting goes to that planting, wherever it is. But a rewritten history can't always settle which wild plant is the same one, so waterings, rows, picks and moves share one rule. Of the young of the chosen plant's mother and color that have come up by the action's day, care goes to:

@@ -1,4 +1,5 @@
 # Reviews
+Each review describes the library as it was then. The bug below has since been fixed, and the owner has settled questions 1 to 11. README.md has the answers.
 
 ## 2027-01-08, of 0b7c961
 I found one bug. Beds are (column, row).

@@ -66,6 +66,18 @@ test "the second pick of one flower doesn't set back the next" {
   expect look_at(home, 11, tulip).stage == :open
 }
 
+test "a pick cuts whichever flower its plant has that day, even a later one than the picker saw" {
+  var (home, tulip) = garden_with_tulip()
+  var away = garden_of(home.actions())
+  _ = away.pick(:parent, 6, tulip)
+  for day in [6, 9] { _ = away.water(:parent, u32(day), tulip) }
+  _ = home.pick(:child, 12, tulip)
+
+  exchange(edit home, edit away)
+  expect look_at(home, 11, tulip).stage == :open and look_at(home, 12, tulip).stage == :leafy
+  expect home.basket(:child).size == 1 and home.basket(:parent).size == 1
+}
+
 test "a pick is kept even if its planting never arrives" {
   var (home, tulip) = garden_with_tulip()
   away = garden_of([home.pick(:child, 5, tulip)])

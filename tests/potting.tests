@@ -1,6 +1,7 @@
 import ../garden { Garden }
 import ../src/action { Day, Gardener, PlantId }
 import ../src/bed { all_beds }
+import ../src/seed { Seed }
 import ./helpers {
   bed_at, exchange, in_bed, look_at, move_to, places, raise, red_tulip, sow, vine_and_runner,
   wild_plants, yellow_daisy,
@@ -72,4 +73,17 @@ test "a potted plant stays in its pot if late news fills its bed, and no other i
   daisy = sow(edit away, :parent, 2, bed_at(0, 0), yellow_daisy)
   exchange(edit home, edit away)
   expect look_at(home, 3, daisy).place == in_bed(0, 0) and look_at(home, 3, tulip).place == :pot(0)
+}
+
+test "late news can turn a move from a pot into a swap, which pots another plant" {
+  var home = Garden.new(), away = Garden.new()
+  _ = sow(edit away, :parent, 0, bed_at(0, 0), yellow_daisy)
+  tulip = sow(edit home, :child, 1, bed_at(0, 0), red_tulip)
+  sunflower = sow(edit home, :child, 1, bed_at(5, 3), Seed { species: :sunflower, color: :red })
+  pot(edit home, :child, 2, sunflower)
+  move_to(edit home, :child, 3, sunflower, bed_at(1, 0))
+
+  exchange(edit home, edit away)
+  expect look_at(home, 3, sunflower).place == in_bed(1, 0)
+  expect look_at(home, 3, tulip).place == :pot(0)
 }
