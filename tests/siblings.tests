@@ -1,11 +1,11 @@
 // Late news can add or undo a mother's older young, and so change a wild plant's birth order.
 
 import ../garden { Garden }
-import ../src/action { Day, Gardener, PlantId }
+import ../src/action { Action, Day, Gardener, PlantId }
 import ../src/bed { Place }
 import ../src/growth { Stage }
 import ./helpers {
-  bed_at, blue_vine, exchange, garden_of, in_bed, move_to, red_tulip, sow, wild_plants,
+  bed_at, blue_vine, born_of, exchange, garden_of, in_bed, move_to, red_tulip, sow, wild_plants,
   yellow_daisy,
 }
 
@@ -93,4 +93,34 @@ test "with no runner of its birthday, water goes to the same one in order, if th
   _ = home.water(:child, 13, wild_plants(home, 13)[0])
   home.receive([away.water(:parent, 3, vine)])
   expect young(home, 13) == [(6, in_bed(1, 0), :seed, true)]
+}
+
+test "a runner that late news delays gets none of the care from before the mail" {
+  var home = Garden.new(), away = Garden.new()
+  vine = sow(edit home, :child, 0, bed_at(0, 0), blue_vine)
+  water_on(edit home, :child, vine, [3, 6, 9])
+  _ = home.water(:child, 13, wild_plants(home, 6)[0])
+
+  for bed in [bed_at(1, 0), bed_at(0, 1)] { _ = sow(edit away, :parent, 1, bed, red_tulip) }
+  _ = away.move_plant(:parent, 7, away.plants(7)[0].id, :pot)
+  exchange(edit home, edit away)
+  expect young(home, 13) == [(12, in_bed(1, 0), :seed, false)]
+}
+
+test "a wild mother is known by her birth order alone" {
+  var garden = Garden.new()
+  _ = sow(edit garden, :child, 0, bed_at(0, 0), blue_vine)
+  for day in 3..18 {
+    for plant in garden.plants(Day(day)) { _ = garden.water(:child, Day(day), plant.id) }
+  }
+
+  // The vine's runners of days 6 and 12 each have one of their own on day 18.
+  watered: List<List<Place>> = [[in_bed(1, 1)], [in_bed(0, 2)], []]
+  number = each(0..3)
+  vine = garden.plants(0)[0].id
+  mother = PlantId { ..vine, origin: born_of(vine, :blue, number) }
+  named = PlantId { ..vine, day: 18, origin: born_of(mother, :blue, 0) }
+  garden.receive([Action { day: 30, turn: 0, gardener: :child, deed: :water(named) }])
+  expect garden.plants(30).filter(plant => plant.is_damp).map(plant => plant.place)
+    == watered[number]
 }
