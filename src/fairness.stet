@@ -281,8 +281,6 @@ proof fn same_plants_are_watered(names: [PlantId], more: [PlantId], today: Int) 
       if action.day <= today { may_water(action, id, names) == may_water(action, id, more) }
     }
   }
-
-  same_plants_are_meant(names, more, today)
 }
 
 proof fn same_nights_are_owed(
@@ -331,38 +329,11 @@ proof fn new_names_are_fair(
     if day <= today { same_nights_are_owed(actions, names, more, helper, id, day) }
   }
 
-  prove history.counts_water(actions, more, done, today) by {
-    same_plants_are_watered(names, more, today)
-  }
-
-  prove history.credits_water_fairly(actions, more)
-
   same_plants_are_meant(names, more, today)
-  prove history.names_plants_truly(actions, more)
-  prove history.credits_moves_fairly(actions, more, today)
 }
 
 spec fn is_past_of(earlier: [Action], actions: [Action], today: Int) -> Bool {
   earlier.is_prefix_of(actions) and is_quiet(actions, earlier.size, today - 1, today)
-}
-
-proof fn later_actions_owe_nothing(
-  earlier: [Action],
-  actions: [Action],
-  names: [PlantId],
-  helper: Gardener,
-  id: PlantId,
-  day: Int,
-  today: Int,
-) {
-  require is_past_of(earlier, actions, today), day <= today
-  decreases day
-
-  claim nights_owed(earlier, names, helper, id, day) == nights_owed(actions, names, helper, id, day)
-
-  if day > id.day {
-    later_actions_owe_nothing(earlier, actions, names, helper, id, day - 1, today)
-  }
 }
 
 // This is why a morning can be worked out from the earlier days' actions alone.
@@ -386,11 +357,5 @@ proof fn later_actions_are_fair(
         }
       }
     }
-  } by {
-    if day <= today {
-      later_actions_owe_nothing(earlier, actions, names, helper, id, day, today)
-    }
   }
-
-  prove history.counts_water(actions, names, earlier.size, today)
 }

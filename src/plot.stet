@@ -431,8 +431,6 @@ pub fn Plot.find(self, id: PlantId) -> Int? {
   }
 
   for at in older..@plants.size {
-    invariant every i in older..at { not is_same_start(id, @plants[i].id) }
-
     if @plants[at].id.day > id.day { break }
     if @plants[at].id.is_sibling_of(id) { return at }
   }

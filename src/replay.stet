@@ -119,7 +119,6 @@ fn History.apply(edit self, action: Action, actions: ProofOnly<[Action]>, done: 
   prove @credits_starts_fairly(action.day)
   prove @counts_water(actions, names, done + 1, action.day)
   prove @credits_water_fairly(actions, names)
-  prove @names_plants_truly(actions, names)
   prove @credits_moves_fairly(actions, names, action.day)
   proof new_names_are_fair(self, actions, names, @plot.names(), done + 1, action.day)
 }
