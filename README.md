@@ -78,7 +78,7 @@ Care for a planting goes to that planting, wherever it is. But a rewritten histo
 
 The rule has limits:
 - A mother that's wild herself is known by birth order alone. If late news changes her place in it, or an ancestor's, care for her young goes to those of the plant that now has that place, or to none.
-- If late news delays your plant, the care that you gave it before the mail is lost.
+- If late news delays your plant, it gets none of the care that you gave it before the mail.
 - If late news leaves no plant with that birthday, an older sibling can get the care, even one that you never saw.
 
 Older saves follow this rule too, and change only where it chooses differently than birth order alone did.
@@ -90,7 +90,7 @@ Older saves follow this rule too, and change only where it chooses differently t
 `water`, `pick` and `move_plant` recognize a name from before the mail by that rule. The action that they return has the name that the plant has now. A flower in a basket keeps the name that it was picked under.
 
 ## What's proved
-Here, the plant that an action is for is the one that the rule above finds.
+Here, the plant that an action is for is the one that the rule above finds. The proofs read a wild plant's color and birth order from its `id.origin`. That those are recorded truly is only tested.
 
 **Actions and baskets**
 - Two gardens that have received the same actions have exactly the same plants, baskets, diaries and save, and receiving an action again changes nothing. `actions()` lists each once, by day and turn.
