@@ -46,7 +46,7 @@ fn main() -> Result<(), Box<dyn std::error::Error>> {
 
 A day is a `u32`, counted from any start that both devices agree on. Both need the same version of the library, or their gardens may differ, so update both together. Older saves still load. `receive` trusts its actions, so the app has to check who sent them. For serde's traits on `Action`, build with `--serde`.
 
-Each call of `plants`, `diary`, `water_row`, `pick` or `move_plant` replays the whole history, so keep the result between frames. `water` needs no replay for a planting, and one for all of a day's wild plants, unless an action with an earlier date arrives in between. These times are from an x86-64 Linux machine:
+Each call of `plants`, `diary`, `water_row`, `pick` or `move_plant` replays the whole history, so keep the result between frames. `water` needs no replay for a planting, and one for all of a day's wild plants, unless an action with an earlier date arrives in between. These times are from an x86-64 Linux machine, and some runs took nearly twice as long:
 
 | Garden | Actions | Plants | One replay | Watering each plant once |
 |-|-|-|-|-|
