@@ -110,3 +110,16 @@ test "a kind is new to a full garden unless one plant has both its species and i
   for bed in all_beds[2..] { _ = sow(edit garden, :parent, 0, bed, filler) }
   expect wild_plants(garden, 30).map(id => id.seed) == if is_new { [orange_tulip] } else { [] }
 }
+
+test "a potted flower opens, but is neither a mother nor a partner" {
+  var garden = Garden.new()
+  tulip = sow(edit garden, :child, 0, bed_at(0, 0), red_tulip)
+  daisy = sow(edit garden, :child, 0, bed_at(1, 0), yellow_daisy)
+  _ = garden.water_row(:child, 3, 0)
+  expect garden.plants(5).map(plant => plant.stage) == [:open, :open, :seed]
+  expect wild_plants(garden, 5).map(id => look_at(garden, 5, id).place) == [:bed(bed_at(0, 1))]
+
+  _ = garden.move_plant(:child, 4, each(tulip, daisy), :pot)
+  expect garden.plants(5).map(plant => plant.stage) == [:open, :open]
+  expect wild_plants(garden, 5).is_empty()
+}

@@ -3,7 +3,7 @@
 import ../garden { Garden }
 import ../src/action { PlantId }
 import ./helpers {
-  bed_at, blue_vine, in_bed, look_at, red_tulip, sow, vine_and_runner, wild_plants,
+  bed_at, blue_vine, in_bed, look_at, red_tulip, sow, vine_and_runner, wild_plants, yellow_daisy,
 }
 
 test "a name from before the mail finds a shifted runner, but not one that's undone" {
@@ -55,4 +55,46 @@ test "a planting answers only to its whole name" {
 
   expect garden.water(:child, 2, wrong) fails :no_such_plant
   expect garden.water(:child, 1, tulip).deed == :water(tulip)
+}
+
+test "a pick by a kept name records today's, which the basket keeps when the runner is undone" {
+  var home = Garden.new(), away = Garden.new()
+  (_, kept) = vine_and_runner(edit home, :child, bed_at(0, 0))
+  for day in [6, 9] { _ = home.water(:child, u32(day), kept) }
+  home.receive([away.plant(:parent, 1, bed_at(1, 0), red_tulip)])
+  shown = wild_plants(home, 12)[0]
+  expect kept.bed == bed_at(1, 0) and shown == PlantId { ..kept, bed: bed_at(0, 1) }
+
+  expect home.pick(:child, 12, kept).deed == :pick(shown)
+  picked = look_at(home, 12, shown)
+  expect picked.place == in_bed(0, 1) and picked.stage == :leafy
+
+  home.receive([away.plant(:parent, 1, bed_at(0, 1), red_tulip)])
+  expect wild_plants(home, 12).is_empty()
+  expect home.basket(:child).map(flower => flower.plant) == [shown]
+}
+
+test "between two waterings of a runner, a message of both old and new actions can rename it" {
+  var home = Garden.new(), away = Garden.new()
+  (_, kept) = vine_and_runner(edit home, :child, bed_at(0, 0))
+  expect home.water(:child, 6, kept).deed == :water(kept) and kept.bed == bed_at(1, 0)
+
+  _ = away.plant(:parent, 1, bed_at(1, 0), red_tulip)
+  _ = away.plant(:parent, 6, bed_at(5, 3), yellow_daisy)
+  home.receive(away.actions())
+
+  shown = PlantId { ..kept, bed: bed_at(0, 1) }
+  expect home.water(:child, 6, kept).deed == :water(shown)
+  expect look_at(home, 6, shown).place == in_bed(0, 1) and look_at(home, 6, shown).is_damp
+}
+
+test "of two plantings whose names differ only in the day, water goes to the chosen one" {
+  var garden = Garden.new()
+  first = sow(edit garden, :child, 0, bed_at(0, 0), red_tulip)
+  second = sow(edit garden, :child, 1, bed_at(0, 0), red_tulip)
+  expect second == PlantId { ..first, day: 1 }
+
+  _ = garden.water(:child, 5, first)
+  expect garden.plants(5).map(plant => (plant.id, plant.place, plant.is_damp))
+    == [(first, in_bed(1, 0), true), (second, in_bed(0, 0), false)]
 }

@@ -1,6 +1,8 @@
 import ../garden { Flower, Garden, Refusal }
-import ../src/action { PlantId }
-import ./helpers { bed_at, exchange, garden_of, look_at, red_tulip, sow, tend }
+import ../src/action { Action, PlantId }
+import ./helpers {
+  bed_at, blue_vine, exchange, garden_of, look_at, red_tulip, sow, tend, yellow_daisy,
+}
 
 // The tulip opens on day 5, and is dry from day 6.
 fn garden_with_tulip() -> (Garden, PlantId) {
@@ -82,4 +84,35 @@ test "a pick is kept even if its planting never arrives" {
   var (home, tulip) = garden_with_tulip()
   away = garden_of([home.pick(:child, 5, tulip)])
   expect away.basket(:child) == [Flower { day: 5, turn: 0, plant: tulip }]
+}
+
+test "a pick that's dated far ahead is in its basket at once, but cuts the flower only on its day" {
+  var (home, tulip) = garden_with_tulip()
+  var away = garden_of(home.actions())
+  home.receive([away.pick(:parent, 1000, tulip)])
+
+  expect home.basket(:parent) == [Flower { day: 1000, turn: 0, plant: tulip }]
+  expect look_at(home, 5, tulip).stage == :open and look_at(home, 999, tulip).stage == :open
+  expect look_at(home, 1000, tulip).stage == :leafy
+  expect home.diary(:parent, 999).map(entry => entry.happening) == [:opened(tulip)]
+  expect home.diary(:parent, 1000).map(entry => (entry.day, entry.happening))
+    == [(5, :opened(tulip)), (1000, :picked(:parent, tulip))]
+}
+
+test "a watering or a pick is refused for the first reason that holds, and records nothing" {
+  var (garden, tulip) = garden_with_tulip()
+  daisy = sow(edit garden, :child, 0, bed_at(5, 3), yellow_daisy)
+  vine = sow(edit garden, :child, 9, bed_at(3, 1), blue_vine)
+  garden.receive([Action { day: 5, turn: u32.max_value(), gardener: :parent, deed: :water(tulip) }])
+  known = garden.actions()
+
+  expect garden.water(:child, 5, vine) fails :no_such_plant
+  expect garden.pick(:child, 5, vine) fails :no_such_plant
+  expect garden.pick(:child, 5, daisy) fails :not_open
+  expect garden.water(:child, 5, daisy) fails :no_turns_left
+  expect garden.pick(:child, 5, tulip) fails :no_turns_left
+  expect garden.actions() == known
+
+  expect garden.pick(:child, 6, tulip)
+    == Action { day: 6, turn: 0, gardener: :child, deed: :pick(tulip) }
 }

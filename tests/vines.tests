@@ -108,3 +108,18 @@ test "a vine in a pot flowers, but doesn't spread" {
   tend(edit garden, :child, vine, 2, 20)
   expect look_at(garden, 20, vine).stage == :open and wild_plants(garden, 20).is_empty()
 }
+
+test "a picked vine with no room flowers when its runner is due, and skips that runner" {
+  var garden = Garden.new()
+  vine = sow(edit garden, :child, 0, bed_at(0, 0), blue_vine)
+  _ = sow(edit garden, :child, 0, bed_at(1, 0), red_tulip)
+  below = sow(edit garden, :child, 0, bed_at(0, 1), red_tulip)
+  for day in [3, 6, 9, 12, 15] { _ = garden.water(:child, u32(day), vine) }
+  _ = garden.pick(:child, 7, vine)
+  _ = garden.move_plant(:child, 13, below, :pot)
+
+  expect look_at(garden, 11, vine).stage == :leafy and look_at(garden, 12, vine).stage == :open
+  expect wild_plants(garden, 17).is_empty()
+  expect wild_plants(garden, 18).map(id => (id.day, look_at(garden, 18, id).place))
+    == [(18, :bed(bed_at(0, 1)))]
+}

@@ -36,6 +36,22 @@ fn a_bed_outside_the_garden_rejects_its_whole_message() -> Outcome {
 }
 
 #[test]
+fn a_row_that_names_a_plant_outside_the_garden_rejects_its_whole_message() -> Outcome {
+    let mut garden = Garden::new()?;
+    let first = garden.plant(Child, 0, &CORNER, &RED_TULIP)?;
+    let tulip = garden.plants(0)?.remove(0).id;
+    let outside = PlantId { bed: Bed { column: 6, row: 0 }, ..tulip.clone() };
+    let deed = Deed::WaterRow(vec![tulip.clone(), outside]);
+    let bad = Action { day: 3, turn: 0, gardener: Parent, deed };
+
+    assert!(garden.receive(&[planting(Parent, 1, Bed { column: 5, row: 3 }), bad]).is_err());
+    assert_eq!(garden.actions()?, [first]);
+    assert!(!garden.plants(3)?[0].is_damp);
+    assert_eq!(garden.water(Child, 3, &tulip)?.turn, 0);
+    Ok(())
+}
+
+#[test]
 fn both_plantings_of_one_spot_are_kept() -> Outcome {
     let (mut home, mut away) = (Garden::new()?, Garden::new()?);
     let from_parent = away.plant(Parent, 1, &CORNER, &RED_TULIP)?;
