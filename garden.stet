@@ -3,13 +3,13 @@
 // A panic would cost the app its handle.
 must only panic explicitly
 
-import ./src/action { Action, Day, Deed, Gardener, PlantId, Turn, before_day, comes_before }
+import ./src/action { Action, Day, Deed, Gardener, PlantId, Turn, comes_before }
+import ./src/archive { Archive }
 import ./src/bed { Bed, Destination, Place, Row }
 import ./src/diary { Credit, Entry, Event }
 import ./src/growth { Stage }
-import ./src/log { ActionLog }
 import ./src/plot { Occupant, Plot }
-import ./src/replay { helped_up, morning_of, replay }
+import ./src/replay { helped_up, replay }
 import ./src/seed { Seed }
 import ./src/thanks {
   cared_for, gave_rise_to, has_offspring, has_true_lineage, involves, is_meant, is_sower, may_water,
@@ -40,31 +40,18 @@ Refusal is Shown {
   }
 }
 
-// The plants before any of a day's actions.
-type Morning { day: Day, plot: Plot }
-
 // One device's copy of the garden. It holds the actions, and works out the rest when asked.
-pub type Garden {
-  log: ActionLog,
-  morning: Morning? = none,  // Kept so that watering many wild plants takes just one replay.
-}
-  // The kept morning is never out of date.
-  claim if @morning is some(kept) {
-    earlier = before_day(@log.actions, kept.day)
-    morning_of(earlier, kept.day) returns _
-      and identical(kept.plot, morning_of(earlier, kept.day).plot)
-  }
-
+pub type Garden { archive: Archive }
   // No call forgets an action, and so none loses a planting or a picked flower.
   claim every pub method {
-    every action in old @log.actions { @knows(action) }
+    every action in old @archive.actions() { @knows(action) }
   }
 
 // A garden in which nothing has been done yet.
 export fn Garden.new() -> Garden {
   claim result.actions().is_empty()
 
-  Garden { log: ActionLog.new() }
+  Garden { archive: Archive.new() }
 }
 
 // Takes in actions from the other device or from a save, in any order, and with any repeats.
@@ -76,16 +63,7 @@ export fn Garden.receive(edit self, news: [Action]) {
   // Duplicates change nothing.
   claim if news.all(action => (old self).knows(action)) { identical(self, old self) }
 
-  if not @log.add(news) { return }
-  if @morning is some(kept) and news.any(action => action.day < kept.day) { @morning = none }
-
-  proof if @morning is some(kept) {
-    same_members_sorted(
-      before_day(old @log.actions, kept.day),
-      before_day(@log.actions, kept.day),
-      comes_before,
-    )
-  }
+  @archive.add(news)
 }
 
 // Every action that's known, oldest first. It's all that the app has to save.
@@ -99,7 +77,7 @@ export fn Garden.actions(self) -> List<Action> {
     }
   }
 
-  @log.actions
+  @archive.actions()
 }
 
 // Sows a seed, and returns the action to send to the other device.
@@ -120,24 +98,20 @@ export fn Garden.plant(edit self, gardener: Gardener, today: Day, bed: Bed, seed
 // Waters one of today's plants, and returns the action to send to the other device.
 export fn Garden.water(edit self, gardener: Gardener, today: Day, id: PlantId) -> Action
     fails Refusal {
-  // Any plant that's shown can be watered, and it's recorded under the name that's shown.
+  // Any plant that's shown can be watered.
   claim if (old self).plants(today) returns shown {
-    if not shown.any(plant => is_chosen(plant, id, today, shown)) {
-      fails :no_such_plant
-    } else if (old self).is_out_of_turns(today) {
-      fails :no_turns_left
-    } else {
-      succeeds and every plant in shown {
-        if is_chosen(plant, id, today, shown) {
-          is_recorded(old self, self, result, gardener, today, :water(plant.id))
-        }
-      }
+    match plant_meant(id, shown, today) {
+      none => fails :no_such_plant
+      some(_) if (old self).is_out_of_turns(today) => fails :no_turns_left
+      some(plant) =>
+        succeeds and is_recorded(old self, self, result, gardener, today, :water(plant.id))
     }
   }
 
-  claim if fails { identical(@log, old @log) }
+  claim if fails { identical(@archive.log, old @archive.log) }
 
-  name = @name_today(id, today)
+  proof look_up_finds_plant_meant(self, id, today)
+  name = @archive.look_up_keeping_morning(id, today) else fail :no_such_plant
   @record(gardener, today, :water(name))
 }
 
@@ -177,28 +151,20 @@ export fn Garden.water_row(edit self, gardener: Gardener, today: Day, row: Row) 
 // Picks a flower that's open today, and returns the action to send to the other device.
 export fn Garden.pick(edit self, gardener: Gardener, today: Day, id: PlantId) -> Action
     fails Refusal {
-  spec shown = (old self).plants(today)
-
   // Any flower that's shown as open can be picked.
-  claim if not shown.any(plant => is_chosen(plant, id, today, shown)) {
-    fails :no_such_plant
-  } else if shown.any(plant => is_chosen(plant, id, today, shown) and plant.stage != :open) {
-    fails :not_open
-  } else if (old self).is_out_of_turns(today) {
-    fails :no_turns_left
-  } else {
-    succeeds and every plant in shown {
-      if is_chosen(plant, id, today, shown) {
-        is_recorded(old self, self, result, gardener, today, :pick(plant.id))
-      }
-    }
+  claim match plant_meant(id, (old self).plants(today), today) {
+    none => fails :no_such_plant
+    some(plant) if plant.stage != :open => fails :not_open
+    some(_) if (old self).is_out_of_turns(today) => fails :no_turns_left
+    some(plant) =>
+      succeeds and is_recorded(old self, self, result, gardener, today, :pick(plant.id))
   }
 
   claim if fails { identical(self, old self) }
 
-  plot = replay(@log.actions, today).plot
-  proof if @plants(today) returns plants { chosen_is_meant(plot, plants, id, today) }
-  plant = look_up(plot, id)
+  proof look_up_finds_plant_meant(self, id, today)
+  plot = @plot_on(today)
+  plant = plot.look_up(id) else fail :no_such_plant
   if plant.growth.stage != :open { fail :not_open }
   @record(gardener, today, :pick(plant.id))
 }
@@ -212,32 +178,24 @@ export fn Garden.move_plant(
   to: Destination,
 ) -> Action fails Refusal {
   spec shown = (old self).plants(today)
+  spec is_others_bed = to is :bed(bed)
+    and shown.any(plant => plant.place == :bed(bed) and plant.owner == gardener.other())
 
   // It's refused for the first of these reasons that holds, and for no other.
-  claim if not shown.any(plant => is_chosen(plant, id, today, shown)) {
-    fails :no_such_plant
-  } else if shown.any(
-    plant => is_chosen(plant, id, today, shown) and plant.owner == gardener.other()
-  ) {
-    fails :others_plant
-  } else if to is :bed(bed)
-      and shown.any(plant => plant.place == :bed(bed) and plant.owner == gardener.other()) {
-    fails :others_bed
-  } else if (old self).is_out_of_turns(today) {
-    fails :no_turns_left
-  } else {
-    succeeds and every plant in shown {
-      if is_chosen(plant, id, today, shown) {
-        is_recorded(old self, self, result, gardener, today, :move(plant.id, to))
-      }
-    }
+  claim match plant_meant(id, shown, today) {
+    none => fails :no_such_plant
+    some(plant) if plant.owner == gardener.other() => fails :others_plant
+    some(_) if is_others_bed => fails :others_bed
+    some(_) if (old self).is_out_of_turns(today) => fails :no_turns_left
+    some(plant) =>
+      succeeds and is_recorded(old self, self, result, gardener, today, :move(plant.id, to))
   }
 
   claim if fails { identical(self, old self) }
 
-  plot = replay(@log.actions, today).plot
-  proof if @plants(today) returns plants { chosen_is_meant(plot, plants, id, today) }
-  chosen = look_up(plot, id)
+  proof look_up_finds_plant_meant(self, id, today)
+  plot = @plot_on(today)
+  chosen = plot.look_up(id) else fail :no_such_plant
   other = gardener.other()
   if chosen.owner() == other { fail :others_plant }
   if to is :bed(bed)
@@ -260,7 +218,7 @@ export fn Garden.basket(self, gardener: Gardener) -> List<Flower> {
     every i in 0..j { result[i] != result[j] }
   }
 
-  @log.actions.filter_map(action => {
+  @archive.actions().filter_map(action => {
     :pick(plant) = action.deed else return none
     if action.gardener == gardener {
       Flower { day: action.day, turn: action.turn, plant }
@@ -273,7 +231,7 @@ export fn Garden.basket(self, gardener: Gardener) -> List<Flower> {
 // The plants as they are after a day's actions, oldest first. The day may be past or still to come.
 export fn Garden.plants(self, today: Day) -> List<Plant> {
   // Every planting is kept.
-  claim every action in @log.actions {
+  claim every action in @archive.actions() {
     if action.day <= today and action.deed is :plant(bed, seed) {
       result.any(
         plant => plant.id
@@ -285,7 +243,7 @@ export fn Garden.plants(self, today: Day) -> List<Plant> {
   // Every plant that isn't wild was really planted by then.
   claim every plant in result {
     if plant.id.origin is not :wild(_) {
-      plant.id.day <= today and was_sown(@log.actions, plant.id)
+      plant.id.day <= today and was_sown(@archive.actions(), plant.id)
     }
   }
 
@@ -294,14 +252,14 @@ export fn Garden.plants(self, today: Day) -> List<Plant> {
     match plant.id.origin {
       :sown(sower, _) => plant.owner == sower
       :wild(_) => if plant.owner is some(owner) {
-        was_moved(@log.actions, names_of(result), owner, plant.id, today)
+        was_moved(@archive.actions(), names_of(result), owner, plant.id, today)
       }
     }
   }
 
   // Water keeps a plant damp for 3 nights.
   claim every plant in result {
-    every action in @log.actions {
+    every action in @archive.actions() {
       if surely_waters(action, plant.id, names_of(result))
           and action.day <= today < action.day + 3 {
         plant.is_damp
@@ -312,7 +270,7 @@ export fn Garden.plants(self, today: Day) -> List<Plant> {
   // No plant is damp from water that was meant for another, however late the mail was.
   claim every plant in result {
     if plant.is_damp {
-      any action in @log.actions {
+      any action in @archive.actions() {
         may_water(action, plant.id, names_of(result)) and action.day <= today < action.day + 3
       }
     }
@@ -329,17 +287,12 @@ export fn Garden.plants(self, today: Day) -> List<Plant> {
   }
 
   // Nothing is in a pot while a bed is free, until someone moves a plant to a pot.
-  claim if result.any(plant => plant.place is :pot(_)) and not was_any_potted(@log.actions, today) {
+  claim if result.any(plant => plant.place is :pot(_))
+      and not was_any_potted(@archive.actions(), today) {
     every bed: Bed { result.any(plant => plant.place == :bed(bed)) }
   }
 
-  replay(@log.actions, today).plot.plants.map(plant => Plant {
-    id: plant.id,
-    place: plant.place,
-    stage: plant.growth.stage,
-    is_damp: plant.growth.is_damp(),
-    owner: plant.owner(),
-  })
+  @plot_on(today).plants.map(as_shown)
 }
 
 // What the other gardener's care has made possible up to today, oldest first. Late news can rewrite
@@ -360,7 +313,9 @@ export fn Garden.diary(self, reader: Gardener, today: Day) -> List<Entry> {
   // If it says that they planted something, they did.
   claim every entry in result {
     every care in entry.care {
-      if care is :planted(id) { is_sower(entry.helper, id) and was_sown(@log.actions, id) }
+      if care is :planted(id) {
+        is_sower(entry.helper, id) and was_sown(@archive.actions(), id)
+      }
     }
   }
 
@@ -379,7 +334,7 @@ export fn Garden.diary(self, reader: Gardener, today: Day) -> List<Entry> {
     every care in entry.care {
       if care is :watered(id, nights) {
         1 <= nights <= id.seed.species.nights_to_flower
-          and nights <= nights_owed(@log.actions, names, entry.helper, id, entry.day)
+          and nights <= nights_owed(@archive.actions(), names, entry.helper, id, entry.day)
       }
     }
   }
@@ -390,63 +345,41 @@ export fn Garden.diary(self, reader: Gardener, today: Day) -> List<Entry> {
     every care in entry.care {
       if care is :moved(id) {
         has_offspring(entry.happening)
-          and was_moved(@log.actions, names, entry.helper, id, entry.day - 1)
+          and was_moved(@archive.actions(), names, entry.helper, id, entry.day - 1)
       }
     }
   }
 
   // If it says that you picked a flower, you picked from that very plant on that day.
   claim every entry in result {
-    if entry.happening is :picked(_, id) { was_picked(@log.actions, names, reader, id, entry.day) }
+    if entry.happening is :picked(_, id) {
+      was_picked(@archive.actions(), names, reader, id, entry.day)
+    }
   }
 
   // Care finds a plant's mother by lineage, so a newborn's has to continue its mother's.
   claim every entry in result { has_true_lineage(entry.happening) }
 
   prove if @plants(today) returns shown {
-    names_of(shown) == replay(@log.actions, today).plot.names()
+    names_of(shown) == replay(@archive.actions(), today).plot.names()
   }
 
-  events = replay(@log.actions, today).events
+  events = replay(@archive.actions(), today).events
   entries = events.filter_map(event => event.entry_for(reader))
   proof entries_match_events(events, reader, entries)
   entries
 }
 
-// The app may have kept `id` from before the mail, so it's looked up just as in a replay.
-fn look_up(plot: Plot, id: PlantId) -> Occupant fails Refusal {
-  at = plot.find(id) else fail :no_such_plant
-  plot.plants[at]
-}
+fn Garden.plot_on(self, today: Day) -> Plot { replay(@archive.actions(), today).plot }
 
-// A garden may have thousands of pots to water, one call each, so this avoids a replay for each.
-fn Garden.name_today(edit self, id: PlantId, today: Day) -> PlantId fails Refusal {
-  claim identical(@log, old @log)
-  claim if (old self).plants(today) returns shown {
-    if succeeds {
-      shown.any(plant => plant.id == result)
-        and every plant in shown { is_chosen(plant, id, today, shown) == (plant.id == result) }
-    } else {
-      fails :no_such_plant and not shown.any(plant => is_chosen(plant, id, today, shown))
-    }
+fn as_shown(plant: Occupant) -> Plant {
+  Plant {
+    id: plant.id,
+    place: plant.place,
+    stage: plant.growth.stage,
+    is_damp: plant.growth.is_damp(),
+    owner: plant.owner(),
   }
-
-  if id.origin is :sown(gardener, turn) {
-    planting = Action { day: id.day, turn, gardener, deed: :plant(id.bed, id.seed) }
-    if id.day > today or not @log.has(planting) { fail :no_such_plant }
-    return id
-  }
-
-  proof if @plants(today) returns plants {
-    chosen_is_meant(morning_of(before_day(@log.actions, today), today).plot, plants, id, today)
-  }
-
-  if @morning is some(kept) and kept.day == today { return look_up(kept.plot, id).id }
-
-  plot = morning_of(before_day(@log.actions, today), today).plot
-  name = look_up(plot, id).id
-  @morning = Morning { day: today, plot }
-  name
 }
 
 fn Garden.record(edit self, gardener: Gardener, day: Day, deed: Deed) -> Action fails Refusal {
@@ -456,7 +389,7 @@ fn Garden.record(edit self, gardener: Gardener, day: Day, deed: Deed) -> Action 
     succeeds and is_recorded(old self, self, result, gardener, day, deed)
   }
 
-  turn = @log.next_turn(day) else fail :no_turns_left
+  turn = @archive.log.next_turn(day) else fail :no_turns_left
   action = Action { day, turn, gardener, deed }
   @receive([action])
   action
@@ -464,16 +397,16 @@ fn Garden.record(edit self, gardener: Gardener, day: Day, deed: Deed) -> Action 
 
 spec fn names_of(plants: [Plant]) -> [PlantId] { plants.map(plant => plant.id) }
 
-// Of the plants that are shown today, this is the one that a gardener saw as `id`.
-spec fn is_chosen(plant: Plant, id: PlantId, today: Day, shown: [Plant]) -> Bool {
-  opaque
-  is_meant(id, today, plant.id, names_of(shown))
+// Of the plants that are shown today, the one that a gardener saw as `id`. There's never a second,
+// as laws.stet proves. The app may have kept `id` from before the mail, so the names can differ.
+spec fn plant_meant(id: PlantId, shown: [Plant], today: Day) -> Plant? {
+  shown.first_where(plant => is_meant(id, today, plant.id, names_of(shown)))
 }
 
-spec fn Garden.knows(self, action: Action) -> Bool { @log.actions.has(action) }
+spec fn Garden.knows(self, action: Action) -> Bool { @archive.actions().has(action) }
 
 spec fn Garden.is_out_of_turns(self, day: Day) -> Bool {
-  @log.actions.any(action => action.day == day and action.turn == u32.max_value())
+  @archive.actions().any(action => action.day == day and action.turn == u32.max_value())
 }
 
 // The action is the one that was asked for, and nothing else was added. Its turn comes after all
@@ -488,7 +421,7 @@ spec fn is_recorded(
 ) -> Bool {
   action == Action { day, turn: action.turn, gardener, deed }
     and not before.knows(action)
-    and before.log.actions.all(known => known.day != day or known.turn < action.turn)
+    and before.archive.actions().all(known => known.day != day or known.turn < action.turn)
     and every other: Action {
       after.knows(other) == (other == action or before.knows(other))
     }

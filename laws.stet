@@ -12,12 +12,12 @@ pub proof fn same_actions_make_the_same_garden(
 ) {
   require every action: Action { ours.knows(action) == theirs.knows(action) }
 
-  claim identical(ours.log, theirs.log) and ours.actions() == theirs.actions()
+  claim identical(ours.archive.log, theirs.archive.log) and ours.actions() == theirs.actions()
   claim ours.plants(day) == theirs.plants(day)
   claim ours.basket(gardener) == theirs.basket(gardener)
   claim ours.diary(gardener, day) == theirs.diary(gardener, day)
 
-  same_members_sorted(ours.log.actions, theirs.log.actions, comes_before)
+  same_members_sorted(ours.archive.log.actions, theirs.archive.log.actions, comes_before)
 }
 
 // Whatever arrives, each flower that was in a basket is still there.
@@ -51,17 +51,15 @@ proof fn entries_match_events(events: [Event], reader: Gardener, entries: [Entry
   }
 }
 
-// A name stands for the same plant among those that are shown as in a plot with the same wild ones.
-proof fn chosen_is_meant(plot: Plot, shown: [Plant], id: PlantId, today: Day) {
-  require every plant in shown {
-    plant.id.day <= today and (plant.id.origin is :sown(_, _) or plot.holds(plant.id))
+// A name means at most one of the plants that are shown, and that's the one that the calls look up.
+proof fn look_up_finds_plant_meant(garden: Garden, id: PlantId, today: Day) {
+  claim if garden.plants(today) returns shown {
+    every plant in shown {
+      is_meant(id, today, plant.id, names_of(shown)) == (plant_meant(id, shown, today) == plant)
+    }
   }
 
-  require every plant in plot.plants {
-    plant.id.origin is :sown(_, _) or names_of(shown).has(plant.id)
-  }
-
-  claim every plant in shown {
-    is_chosen(plant, id, today, shown) == plot.is_meant(id, plant.id)
+  claim if garden.plants(today) returns shown {
+    plant_meant(id, shown, today) == garden.plot_on(today).look_up(id).map(plant => as_shown(plant))
   }
 }

@@ -438,6 +438,8 @@ pub fn Plot.find(self, id: PlantId) -> Int? {
   @plants[..older].find_where(plant => plant.id.origin == id.origin)
 }
 
+pub fn Plot.look_up(self, id: PlantId) -> read Occupant? { @plants[try @find(id)] }
+
 // The nearest free bed, or else the first empty pot.
 fn Plot.spare_place(self, near: Bed) -> Place {
   claim every plant in @plants { plant.place != result }
