@@ -8,7 +8,8 @@ import ./src/archive { Archive }
 import ./src/bed { Bed, Destination, Place, Row }
 import ./src/diary { Credit, Entry, Event }
 import ./src/growth { Stage }
-import ./src/plot { Occupant, Plot }
+import ./src/occupant { Occupant }
+import ./src/plot { Plot }
 import ./src/replay { helped_up, replay }
 import ./src/seed { Seed }
 import ./src/thanks {

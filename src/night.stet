@@ -2,9 +2,11 @@
 
 import ./action { Day, Gardener, PlantId }
 import ./bed { Bed }
+import ./credits { accounts_for, flower_credits, offspring_credits }
 import ./diary { Credit, Event }
-import ./growth { Growth }
-import ./plot { Occupant, Plot }
+import ./growth { Growth, Waterer }
+import ./occupant { Occupant }
+import ./plot { Plot }
 import ./thanks {
   cared_for, descends_from, gave_rise_to, has_offspring, has_true_lineage, involves,
 }
@@ -27,11 +29,11 @@ pub fn pass_night(edit plot: Plot, edit events: List<Event>, day: Day) {
     invariant is_night(old plot, old events, plot, events, day)
     invariant if (old plot).pots_only_when_full() { plot.pots_only_when_full() }
 
-    credits = plant.credits(ripening.nights)
+    credits = flower_credits(plant, ripening.nights)
     prove every credit in credits {
       cared_for(credit.care) == plant.id
         and (old plot).plants.any(
-          was => was.accounts_for(credit) and is_owed_by_morning(was, credit)
+          was => accounts_for(was, credit) and is_owed_by_morning(was, credit)
         )
     }
 
@@ -49,7 +51,7 @@ pub fn pass_night(edit plot: Plot, edit events: List<Event>, day: Day) {
 
     spec before = plot
     offspring = if plant.id.seed.species == :vine {
-      spread(edit plot, day, plant, plant.credits(ripening.nights, for_offspring: true))
+      spread(edit plot, day, plant, ripening.nights)
     } else {
       cross(edit plot, day, plant)
     }
@@ -62,19 +64,21 @@ pub fn pass_night(edit plot: Plot, edit events: List<Event>, day: Day) {
   }
 }
 
-fn spread(edit plot: Plot, day: Day, vine: Occupant, credits: [Credit]) -> Event? {
+// A vine goes on growing while it's open, so its runner's `nights` needn't be its flower's.
+fn spread(edit plot: Plot, day: Day, vine: Occupant, nights: [Waterer]) -> Event? {
   proved require plot.can_bear(vine.id, day)
 
   claim is_offspring(old plot, plot, result, day)
   claim if result is some(event) {
     descends_from(plot.plants[plot.plants.size - 1].id, vine.id)
       and involves(event.happening, vine.id)
-      and event.credits == credits
+      and event.credits == offspring_credits(vine, nights)
   }
 
   :bed(bed) = vine.place else return none
   if not plot.free_beds().any(free => free.touches(bed)) { return none }
 
+  credits = offspring_credits(vine, nights)
   runner = plot.add_wild(day, vine.id, bed, vine.id.seed, credits)
   Event { day, happening: :spread(vine.id, runner), credits }
 }
@@ -102,7 +106,8 @@ fn cross(edit plot: Plot, day: Day, mother: Occupant) -> Event? {
   // Only a new kind earns a pot, or every flower in a full garden would add one.
   if plot.free_beds().is_empty() and plot.plants.any(plant => plant.id.seed == seed) { return none }
 
-  credits = mother.flower_credits(for_offspring: true) + partner.flower_credits(for_offspring: true)
+  credits = offspring_credits(mother, mother.growth.flower_nights)
+    + offspring_credits(partner, partner.growth.flower_nights)
   seedling = plot.add_wild(day, mother.id, bed, seed, credits)
   Event { day, happening: :crossed(mother.id, partner.id, seedling), credits }
 }

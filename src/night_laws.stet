@@ -14,7 +14,7 @@ pub spec fn stems_from(event: Event, evening: Plot) -> Bool {
     involves(event.happening, cared_for(credit.care))
       and (credit.care is not :moved(_) or has_offspring(event.happening))
       and evening.plants.any(
-        plant => plant.accounts_for(credit) and is_owed_by_morning(plant, credit)
+        plant => accounts_for(plant, credit) and is_owed_by_morning(plant, credit)
       )
   }
 }
@@ -82,7 +82,7 @@ spec fn is_newborn(plant: Occupant, day: Day) -> Bool {
 }
 
 spec fn is_for_flower(credit: Credit, plant: Occupant) -> Bool {
-  plant.accounts_for(credit)
+  accounts_for(plant, credit)
     and if credit.care is :watered(_, nights) {
       1 <= nights <= plant.id.seed.species.nights_to_flower
         and nights <= plant.growth.nights_alone(credit.gardener)

@@ -2,82 +2,12 @@
 
 import ./action { Birth, Day, Gardener, Origin, PlantId }
 import ./bed { Bed, Destination, Place, all_beds }
-import ./diary { Care, Credit }
-import ./growth { Growth, Ripening, Waterer, damp_nights }
+import ./diary { Credit }
+import ./growth { Growth, Ripening, damp_nights }
+import ./occupant { Occupant }
 import ./pots { Pots }
 import ./seed { Color, Seed }
 import ./thanks { descends_from, is_meant, is_same_lineage, is_same_start, is_sower }
-
-pub data Occupant {
-  id: PlantId,
-  place: Place,
-  growth: Growth,
-  started_by: List<Gardener>,   // Its sower, or those whose care helped it to come up wild.
-  placed_by: Gardener? = none,  // Whose move put it in the bed where it stands.
-}
-
-pub fn Occupant.owner(self) -> Gardener? {
-  if @id.origin is :sown(sower, _) { sower } else { @placed_by }
-}
-
-// It's theirs if they sowed it, or if it's wild and they placed it.
-pub spec fn Occupant.belongs_to(self, gardener: Gardener) -> Bool {
-  is_sower(gardener, @id) or (@id.origin is :wild(_) and @placed_by == gardener)
-}
-
-// Nobody shifts the other person's plant. Other plants make room, or a garden whose beds had filled
-// up could never change again.
-fn Occupant.gives_way_to(self, gardener: Gardener) -> Bool { @owner() != gardener.other() }
-
-// Any change of place but a gardener's move of this plant to a bed leaves it placed by nobody.
-fn Occupant.shift(edit self, place: Place) {
-  @place = place
-  @placed_by = none
-}
-
-// Who started this plant, and whose water it depended on during some nights of its growth. Where it
-// stands matters only to a runner or a cross, so only those credit whoever placed it.
-pub fn Occupant.credits(self, nights: [Waterer], for_offspring: Bool = false) -> List<Credit> {
-  claim every credit in result {
-    @accounts_for(credit) and (for_offspring or credit.care is not :moved(_))
-  }
-
-  claim every credit in result {
-    if credit.care is :watered(_, count) {
-      1 <= count == nights.count(waterer => waterer == :only(credit.gardener))
-    }
-  }
-
-  start: Care = if @id.origin is :wild(_) { :brought_about(@id) } else { :planted(@id) }
-  var credits = @started_by.map(gardener => Credit { gardener, care: start })
-  if for_offspring and @placed_by is some(gardener) {
-    credits.push(Credit { gardener, care: :moved(@id) })
-  }
-
-  for gardener in Gardener.all {
-    alone = nights.count(waterer => waterer == :only(gardener))
-    if alone > 0 {
-      credits.push(Credit { gardener, care: :watered(@id, alone) })
-    }
-  }
-
-  credits
-}
-
-// The credit is for this plant, and one for its start or its place goes to someone who gave it
-// that.
-pub spec fn Occupant.accounts_for(self, credit: Credit) -> Bool {
-  match credit.care {
-    :planted(id) => id == @id and id.origin is not :wild(_) and @started_by.has(credit.gardener)
-    :brought_about(id) => id == @id and id.origin is :wild(_) and @started_by.has(credit.gardener)
-    :watered(id, _) => id == @id
-    :moved(id) => id == @id and @placed_by == credit.gardener
-  }
-}
-
-pub fn Occupant.flower_credits(self, for_offspring: Bool = false) -> List<Credit> {
-  @credits(@growth.flower_nights, for_offspring)
-}
 
 // Plants are listed oldest first, and are never removed.
 pub type Plot { pub readonly plants: List<Occupant>, pots: Pots }

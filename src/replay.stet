@@ -1,10 +1,12 @@
 // Works out the garden's history from its actions, always from the beginning.
 
 import ./action { Action, Day, Gardener, PlantId, before_day, comes_before }
+import ./credits { flower_credits }
 import ./diary { Event, Happening }
 import ./growth { damp_nights }
 import ./night { is_birth, is_night, pass_night }
-import ./plot { Occupant, Plot }
+import ./occupant { Occupant }
+import ./plot { Plot }
 import ./thanks {
   cared_for, has_offspring, has_true_lineage, involves, is_meant, is_sower, may_water, nights_owed,
   surely_waters, was_any_potted, was_moved, was_picked, was_sown,
@@ -111,7 +113,8 @@ fn History.apply(edit self, action: Action, actions: ProofOnly<[Action]>, done: 
     :move(id, to) => @plot.move(action.gardener, id, to)
     :pick(id) => if @plot.pick(id) is some(plant) {
       happening: Happening = :picked(action.gardener, plant.id)
-      @events.push(Event { day: action.day, happening, credits: plant.flower_credits() })
+      credits = flower_credits(plant, plant.growth.flower_nights)
+      @events.push(Event { day: action.day, happening, credits })
     }
   }
 
