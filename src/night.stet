@@ -6,6 +6,7 @@ import ./credits { accounts_for, flower_credits, offspring_credits }
 import ./diary { Credit, Event }
 import ./growth { Growth, Waterer }
 import ./occupant { Occupant }
+import ./places { free_beds, is_full }
 import ./plot { Plot }
 import ./thanks {
   cared_for, descends_from, gave_rise_to, has_offspring, has_true_lineage, involves,
@@ -76,7 +77,7 @@ fn spread(edit plot: Plot, day: Day, vine: Occupant, nights: [Waterer]) -> Event
   }
 
   :bed(bed) = vine.place else return none
-  if not plot.free_beds().any(free => free.touches(bed)) { return none }
+  if not free_beds(plot.plants).any(free => free.touches(bed)) { return none }
 
   credits = offspring_credits(vine, nights)
   runner = plot.add_wild(day, vine.id, bed, vine.id.seed, credits)
@@ -104,7 +105,9 @@ fn cross(edit plot: Plot, day: Day, mother: Occupant) -> Event? {
   seed = mother.id.seed.crossed_with(partner.id.seed)
 
   // Only a new kind earns a pot, or every flower in a full garden would add one.
-  if plot.free_beds().is_empty() and plot.plants.any(plant => plant.id.seed == seed) { return none }
+  if free_beds(plot.plants).is_empty() and plot.plants.any(plant => plant.id.seed == seed) {
+    return none
+  }
 
   credits = offspring_credits(mother, mother.growth.flower_nights)
     + offspring_credits(partner, partner.growth.flower_nights)

@@ -69,7 +69,7 @@ spec fn is_offspring(before: Plot, after: Plot, birth: Event?, day: Day) -> Bool
   is_overnight(event, day)
     and has_offspring(event.happening)
     and is_newborn(young, day)
-    and (young.place is :bed(_) or before.is_full())
+    and (young.place is :bed(_) or is_full(before.plants))
     and (every gardener in young.started_by { is_birth(event, gardener, young.id) })
     and every at, plant in before.plants { after.plants[at] == plant }
 }

@@ -1,10 +1,11 @@
 // The garden's plants on one day of a replay, and the rules for where they stand.
 
 import ./action { Birth, Day, Gardener, Origin, PlantId }
-import ./bed { Bed, Destination, Place, all_beds }
+import ./bed { Bed, Destination, Place }
 import ./diary { Credit }
 import ./growth { Growth, Ripening, damp_nights }
 import ./occupant { Occupant }
+import ./places { are_pots_of, bed_for_move, find_in_bed, is_full, take_spare_place }
 import ./pots { Pots }
 import ./seed { Color, Seed }
 import ./thanks { descends_from, is_meant, is_same_lineage, is_same_start, is_sower }
@@ -27,9 +28,7 @@ pub type Plot { pub readonly plants: List<Occupant>, pots: Pots }
     if plant.id.origin is :wild(lineage) { lineage.births.size > 0 }
   }
   claim every plant in @plants { plant.growth.suits(plant.id.seed.species) }
-  claim every number: Int {
-    @pots.is_in_use(number) == @plants.any(plant => plant.place == :pot(number))
-  }
+  claim are_pots_of(@pots, @plants)
 
 pub fn Plot.new() -> Plot { Plot { plants: [], pots: Pots.new() } }
 
@@ -48,14 +47,8 @@ pub spec fn Plot.has_wild_of(self, other: Plot) -> Bool {
   }
 }
 
-pub spec fn Plot.is_taken(self, bed: Bed) -> Bool { @plants.any(plant => plant.place == :bed(bed)) }
-
-pub spec fn Plot.is_full(self) -> Bool {
-  every bed: Bed { @is_taken(bed) }
-}
-
 pub spec fn Plot.pots_only_when_full(self) -> Bool {
-  @is_full() or @plants.all(plant => plant.place is :bed(_))
+  is_full(@plants) or @plants.all(plant => plant.place is :bed(_))
 }
 
 // No plant is from after that day, and none of that day's is this mother's.
@@ -123,15 +116,14 @@ pub fn Plot.sow(edit self, gardener: Gardener, id: PlantId) {
 
   // It pots a plant only if no bed is free, and leaves none free that wasn't.
   claim every at, plant in @plants {
-    if plant.place is :pot(_) and (old @plants).get(at) != plant { (old self).is_full() }
+    if plant.place is :pot(_) and (old @plants).get(at) != plant { is_full(old @plants) }
   }
 
-  claim if (old self).is_full() { @is_full() }
+  claim if is_full(old @plants) { is_full(@plants) }
 
   var place: Place = :bed(id.bed)
-  if @find_in(id.bed) is some(at) {
-    spare = @spare_place(id.bed)
-    if spare is :pot(_) { @pots.fill_lowest() }
+  if find_in_bed(@plants, id.bed) is some(at) {
+    spare = take_spare_place(@plants, edit @pots, id.bed)
     if @plants[at].gives_way_to(gardener) { @plants[at].shift(spare) } else { place = spare }
   }
 
@@ -231,10 +223,10 @@ pub fn Plot.move(edit self, gardener: Gardener, id: PlantId, to: Destination) {
   from = @plants[at].place
   match to {
     :bed(wanted) => {
-      bed = @bed_for_move(gardener, from, wanted) else return
+      bed = bed_for_move(@plants, gardener, from, wanted) else return
       if from == :bed(bed) { return }
 
-      if @find_in(bed) is some(other) {
+      if find_in_bed(@plants, bed) is some(other) {
         @plants[other].shift(from)
       } else if from is :pot(number) {
         @pots.empty(number)
@@ -243,21 +235,8 @@ pub fn Plot.move(edit self, gardener: Gardener, id: PlantId, to: Destination) {
       @plants[at].place = :bed(bed)
       @plants[at].placed_by = gardener
     }
-    :pot => if from is :bed(_) {
-      @plants[at].shift(:pot(@pots.lowest_empty()))
-      @pots.fill_lowest()
-    }
+    :pot => if from is :bed(_) { @plants[at].shift(:pot(@pots.take_lowest())) }
   }
-}
-
-// The bed that was asked for, unless late news has put the other person's plant in it. Then it's
-// the nearest that's free, or that the moved plant would leave free.
-fn Plot.bed_for_move(self, gardener: Gardener, from: Place, wanted: Bed) -> Bed? {
-  at = @find_in(wanted) else return wanted
-  if @plants[at].gives_way_to(gardener) { return wanted }
-
-  choices = all_beds.filter(bed => from == :bed(bed) or @find_in(bed) is none)
-  choices.min_by(bed => bed.distance(wanted))
 }
 
 // Grows each plant for a night, and returns those that ripened.
@@ -298,7 +277,7 @@ pub fn Plot.add_wild(
   credits: [Credit],
 ) -> PlantId {
   // Only a new kind gets a pot, so wild plants can't multiply without end.
-  proved require not @is_full() or @plants.all(plant => plant.id.seed != seed)
+  proved require not is_full(@plants) or @plants.all(plant => plant.id.seed != seed)
 
   // Siblings are told apart by their birthdays, so a mother has at most one birth a day.
   proved require @can_bear(mother, day)
@@ -307,7 +286,7 @@ pub fn Plot.add_wild(
   claim @plants.size == (old @plants).size + 1
   claim every at, plant in old @plants { @plants[at] == plant }
 
-  claim if @plants[@plants.size - 1].place is :pot(_) { (old self).is_full() }
+  claim if @plants[@plants.size - 1].place is :pot(_) { is_full(old @plants) }
   claim @plants[@plants.size - 1].id == result and @plants[@plants.size - 1].growth == Growth.new()
   claim every gardener: Gardener {
     @plants[@plants.size - 1].started_by.has(gardener)
@@ -315,8 +294,7 @@ pub fn Plot.add_wild(
   }
 
   origin = @next_origin(mother, seed.color)
-  place = @spare_place(near)
-  if place is :pot(_) { @pots.fill_lowest() }
+  place = take_spare_place(@plants, edit @pots, near)
   id = PlantId { day, origin, bed: if place is :bed(bed) { bed } else { near }, seed }
   started_by = Gardener.all.filter(gardener => credits.any(credit => credit.gardener == gardener))
   @plants.push(Occupant { id, place, growth: Growth.new(), started_by })
@@ -369,21 +347,3 @@ pub fn Plot.find(self, id: PlantId) -> Int? {
 }
 
 pub fn Plot.look_up(self, id: PlantId) -> read Occupant? { @plants[try @find(id)] }
-
-// The nearest free bed, or else the first empty pot.
-fn Plot.spare_place(self, near: Bed) -> Place {
-  claim every plant in @plants { plant.place != result }
-  claim (result is :pot(_)) == @is_full()
-
-  nearest = @free_beds().min_by(bed => bed.distance(near)) else return :pot(@pots.lowest_empty())
-  :bed(nearest)
-}
-
-pub fn Plot.free_beds(self) -> List<Bed> {
-  claim every bed: Bed { result.has(bed) == not @is_taken(bed) }
-  claim result.is_empty() == @is_full()
-
-  all_beds.filter(bed => @find_in(bed) is none)
-}
-
-fn Plot.find_in(self, bed: Bed) -> Int? { @plants.find_where(plant => plant.place == :bed(bed)) }

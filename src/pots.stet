@@ -10,16 +10,17 @@ pub spec fn Pots.is_in_use(self, number: Int) -> Bool {
   0 <= number < @used and not @emptied.has(number)
 }
 
-pub fn Pots.lowest_empty(self) -> Int {
-  claim result >= 0 and not @is_in_use(result)
-  claim every number in 0..result { @is_in_use(number) }
+// Returns the lowest-numbered empty pot, which is then in use.
+pub fn Pots.take_lowest(edit self) -> Int {
+  claim result >= 0 and not (old self).is_in_use(result)
+  claim every number in 0..result { (old self).is_in_use(number) }
+  claim every number: Int {
+    @is_in_use(number) == (number == result or (old self).is_in_use(number))
+  }
 
-  @emptied.min() else @used
-}
-
-pub fn Pots.fill_lowest(edit self) {
-  lowest = @lowest_empty()
+  lowest = @emptied.min() else @used
   if lowest == @used { @used += 1 } else { @emptied.retain(number => number != lowest) }
+  lowest
 }
 
 pub fn Pots.empty(edit self, number: Int) {
