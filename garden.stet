@@ -12,10 +12,11 @@ import ./src/occupant { Occupant }
 import ./src/plot { Plot }
 import ./src/replay { helped_up, replay }
 import ./src/seed { Seed }
-import ./src/thanks {
-  cared_for, gave_rise_to, has_offspring, has_true_lineage, involves, is_meant, is_sower, may_water,
-  nights_owed, surely_waters, was_any_potted, was_moved, was_picked, was_sown,
+import ./src/spec/evidence {
+  may_water, nights_owed, surely_waters, was_any_potted, was_moved, was_picked, was_sown,
 }
+import ./src/spec/happenings { cared_for, gave_rise_to, has_offspring, has_true_lineage, involves }
+import ./src/spec/identity { is_meant, is_sower }
 
 part laws
 

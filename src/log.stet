@@ -3,7 +3,7 @@
 
 import ./action { Action, Day, Turn, comes_before }
 
-part log_laws
+part laws/log_order
 
 pub type ActionLog { pub readonly actions: List<Action> }
   claim @actions.strictly_sorted(comes_before)

@@ -8,11 +8,10 @@ import ./growth { Growth, Waterer }
 import ./occupant { Occupant }
 import ./places { free_beds, is_full }
 import ./plot { Plot }
-import ./thanks {
-  cared_for, descends_from, gave_rise_to, has_offspring, has_true_lineage, involves,
-}
+import ./spec/happenings { cared_for, gave_rise_to, has_offspring, has_true_lineage, involves }
+import ./spec/identity { descends_from }
 
-part night_laws
+part laws/night_steps
 
 // Passes the night that ends on the morning of `day`, and adds what happened to `events`.
 pub fn pass_night(edit plot: Plot, edit events: List<Event>, day: Day) {

@@ -3,7 +3,7 @@
 import ./action { Gardener, PlantId }
 import ./bed { Place }
 import ./growth { Growth }
-import ./thanks { is_sower }
+import ./spec/identity { is_sower }
 
 pub data Occupant {
   id: PlantId,

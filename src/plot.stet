@@ -8,7 +8,7 @@ import ./occupant { Occupant }
 import ./places { are_pots_of, bed_for_move, find_in_bed, is_full, take_spare_place }
 import ./pots { Pots }
 import ./seed { Color, Seed }
-import ./thanks { descends_from, is_meant, is_same_lineage, is_same_start, is_sower }
+import ./spec/identity { descends_from, is_meant, is_same_lineage, is_same_start, is_sower }
 
 // Plants are listed oldest first, and are never removed.
 pub type Plot { pub readonly plants: List<Occupant>, pots: Pots }

@@ -7,10 +7,11 @@ import ./growth { damp_nights }
 import ./night { is_birth, is_night, pass_night }
 import ./occupant { Occupant }
 import ./plot { Plot }
-import ./thanks {
-  cared_for, has_offspring, has_true_lineage, involves, is_meant, is_sower, may_water, nights_owed,
-  surely_waters, was_any_potted, was_moved, was_picked, was_sown,
+import ./spec/evidence {
+  may_water, nights_owed, surely_waters, was_any_potted, was_moved, was_picked, was_sown,
 }
+import ./spec/happenings { cared_for, has_offspring, has_true_lineage, involves }
+import ./spec/identity { is_meant, is_sower }
 
 part fairness
 

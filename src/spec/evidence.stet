@@ -1,0 +1,107 @@
+// What the actions show that each gardener really did for a plant. Only claims use this, and it
+// calls none of the code that it judges.
+
+import ../action { Action, Gardener, PlantId }
+import ./identity { is_meant }
+
+pub spec fn was_sown(actions: [Action], id: PlantId) -> Bool {
+  id.origin is :sown(gardener, turn)
+    and actions.has(Action { day: id.day, turn, gardener, deed: :plant(id.bed, id.seed) })
+}
+
+pub spec fn was_picked(
+  actions: [Action],
+  names: [PlantId],
+  picker: Gardener,
+  id: PlantId,
+  day: Int,
+) -> Bool {
+  any action in actions {
+    action.day == day
+      and action.gardener == picker
+      and action.deed is :pick(named)
+      and is_meant(named, action.day, id, names)
+  }
+}
+
+// By that day, they had moved this very plant to a bed.
+pub spec fn was_moved(
+  actions: [Action],
+  names: [PlantId],
+  mover: Gardener,
+  id: PlantId,
+  day: Int,
+) -> Bool {
+  any action in actions {
+    action.day <= day
+      and action.gardener == mover
+      and action.deed is :move(named, :bed(_))
+      and is_meant(named, action.day, id, names)
+  }
+}
+
+pub spec fn was_any_potted(actions: [Action], today: Int) -> Bool {
+  any action in actions { action.day <= today and action.deed is :move(_, :pot) }
+}
+
+pub spec fn may_water(action: Action, id: PlantId, names: [PlantId]) -> Bool {
+  match action.deed {
+    :water(named) => is_meant(named, action.day, id, names)
+    :water_row(chosen) => chosen.any(named => is_meant(named, action.day, id, names))
+    :plant(_, _) => sows(action, id)
+    :pick(_) | :move(_, _) => false
+  }
+}
+
+// It plants this very plant, or waters it once it's there.
+pub spec fn surely_waters(action: Action, id: PlantId, names: [PlantId]) -> Bool {
+  is_there = match id.origin {
+    :sown(_, turn) => action.day > id.day or (action.day == id.day and action.turn > turn)
+    :wild(_) => action.day >= id.day
+  }
+
+  sows(action, id) or (may_water(action, id, names) and is_there)
+}
+
+pub spec fn sows(action: Action, id: PlantId) -> Bool {
+  action.deed == :plant(id.bed, id.seed)
+    and action.day == id.day
+    and id.origin == :sown(action.gardener, action.turn)
+}
+
+// On the night after `day`, the helper's water may have covered the plant, and nothing shows that
+// the other person's did. A watering lasts for 3 nights.
+pub spec fn is_night_owed(
+  actions: [Action],
+  names: [PlantId],
+  helper: Gardener,
+  id: PlantId,
+  day: Int,
+) -> Bool {
+  (any action in actions {
+    action.gardener == helper
+      and may_water(action, id, names)
+      and action.day <= day < action.day + 3
+  })
+    and not any action in actions {
+      action.gardener != helper
+        and surely_waters(action, id, names)
+        and action.day <= day < action.day + 3
+    }
+}
+
+// How many such nights there were, from the plant's start to the morning of `day`.
+pub spec fn nights_owed(
+  actions: [Action],
+  names: [PlantId],
+  helper: Gardener,
+  id: PlantId,
+  day: Int,
+) -> Int {
+  decreases day
+  claim result >= 0
+
+  if day <= id.day { return 0 }
+  nights_owed(actions, names, helper, id, day - 1)
+    + Int(is_night_owed(actions, names, helper, id, day - 1))
+}
