@@ -102,7 +102,7 @@ export fn Garden.water(edit self, gardener: Gardener, today: Day, id: PlantId) -
     fails Refusal {
   // Any plant that's shown can be watered.
   claim if (old self).plants(today) returns shown {
-    match plant_meant(id, shown, today) {
+    match plant_meant(id, shown) {
       none => fails :no_such_plant
       some(_) if (old self).is_out_of_turns(today) => fails :no_turns_left
       some(plant) =>
@@ -154,7 +154,7 @@ export fn Garden.water_row(edit self, gardener: Gardener, today: Day, row: Row) 
 export fn Garden.pick(edit self, gardener: Gardener, today: Day, id: PlantId) -> Action
     fails Refusal {
   // Any flower that's shown as open can be picked.
-  claim match plant_meant(id, (old self).plants(today), today) {
+  claim match plant_meant(id, (old self).plants(today)) {
     none => fails :no_such_plant
     some(plant) if plant.stage != :open => fails :not_open
     some(_) if (old self).is_out_of_turns(today) => fails :no_turns_left
@@ -184,7 +184,7 @@ export fn Garden.move_plant(
     and shown.any(plant => plant.place == :bed(bed) and plant.owner == gardener.other())
 
   // It's refused for the first of these reasons that holds, and for no other.
-  claim match plant_meant(id, shown, today) {
+  claim match plant_meant(id, shown) {
     none => fails :no_such_plant
     some(plant) if plant.owner == gardener.other() => fails :others_plant
     some(_) if is_others_bed => fails :others_bed
@@ -399,10 +399,10 @@ fn Garden.record(edit self, gardener: Gardener, day: Day, deed: Deed) -> Action 
 
 spec fn names_of(plants: [Plant]) -> [PlantId] { plants.map(plant => plant.id) }
 
-// Of the plants that are shown today, the one that a gardener saw as `id`. There's never a second,
+// Of the plants that are shown, the one that a gardener saw as `id`. There's never a second,
 // as laws.stet proves. The app may have kept `id` from before the mail, so the names can differ.
-spec fn plant_meant(id: PlantId, shown: [Plant], today: Day) -> Plant? {
-  shown.first_where(plant => is_meant(id, today, plant.id, names_of(shown)))
+spec fn plant_meant(id: PlantId, shown: [Plant]) -> Plant? {
+  shown.first_where(plant => is_meant(id, plant.id, names_of(shown)))
 }
 
 spec fn Garden.knows(self, action: Action) -> Bool { @archive.actions().has(action) }

@@ -55,11 +55,11 @@ proof fn entries_match_events(events: [Event], reader: Gardener, entries: [Entry
 proof fn look_up_finds_plant_meant(garden: Garden, id: PlantId, today: Day) {
   claim if garden.plants(today) returns shown {
     every plant in shown {
-      is_meant(id, today, plant.id, names_of(shown)) == (plant_meant(id, shown, today) == plant)
+      is_meant(id, plant.id, names_of(shown)) == (plant_meant(id, shown) == plant)
     }
   }
 
   claim if garden.plants(today) returns shown {
-    plant_meant(id, shown, today) == garden.plot_on(today).look_up(id).map(plant => as_shown(plant))
+    plant_meant(id, shown) == garden.plot_on(today).look_up(id).map(plant => as_shown(plant))
   }
 }

@@ -266,7 +266,7 @@ proof fn same_plants_are_meant(names: [PlantId], more: [PlantId], today: Int) {
     every day: Day {
       every id: PlantId {
         if day <= today {
-          is_meant(named, day, id, names) == is_meant(named, day, id, more)
+          is_meant(named, id, present_on(names, day)) == is_meant(named, id, present_on(more, day))
         }
       }
     }

@@ -1,94 +1,41 @@
-// The garden's plants on one day of a replay, and the rules for where they stand.
+// The garden's plants on one day of a replay, and what each action and each night does to them.
 
-import ./action { Birth, Day, Gardener, Origin, PlantId }
+import ./action { Day, Gardener, PlantId }
 import ./bed { Bed, Destination, Place }
 import ./diary { Credit }
 import ./growth { Growth, Ripening, damp_nights }
+import ./naming { can_be_told_apart, is_oldest_first, next_origin, recognize }
 import ./occupant { Occupant }
 import ./places { are_pots_of, bed_for_move, find_in_bed, is_full, take_spare_place }
 import ./pots { Pots }
-import ./seed { Color, Seed }
-import ./spec/identity { descends_from, is_meant, is_same_lineage, is_same_start, is_sower }
+import ./seed { Seed }
+import ./spec/identity { descends_from, is_meant, is_same_lineage, is_sower }
 
-// Plants are listed oldest first, and are never removed.
+part laws/plot_steps
+
+// Plants are never removed.
 pub type Plot { pub readonly plants: List<Occupant>, pots: Pots }
+  // No two plants share a bed or a pot, so the first that's found in a bed is the only one.
   claim every j in 0..@plants.size {
     every i in 0..j { @plants[i].place != @plants[j].place }
   }
-  claim every j in 0..@plants.size {
-    every i in 0..j { not is_same_lineage(@plants[i].id, @plants[j].id) }
-  }
-  claim every j in 0..@plants.size {
-    every i in 0..j { not is_same_start(@plants[i].id, @plants[j].id) }
-  }
-  claim every j in 0..@plants.size {
-    every i in 0..j { @plants[i].id.day <= @plants[j].id.day }
-  }
-  claim every plant in @plants {
-    if plant.id.origin is :wild(lineage) { lineage.births.size > 0 }
-  }
-  claim every plant in @plants { plant.growth.suits(plant.id.seed.species) }
+
+  // This lets `pots` give out an empty pot without a search of the plants.
   claim are_pots_of(@pots, @plants)
+
+  // This lets `recognize` find a birthday by a binary search.
+  claim is_oldest_first(@plants)
+
+  // A name means at most one plant, so `recognize` can stop at the first that fits.
+  claim can_be_told_apart(@plants)
+
+  // No plant holds more nights than one flower takes, which limits the diary's thanks for water.
+  claim every plant in @plants { plant.growth.suits(plant.id.seed.species) }
 
 pub fn Plot.new() -> Plot { Plot { plants: [], pots: Pots.new() } }
 
-pub spec fn Plot.holds(self, id: PlantId) -> Bool { @plants.any(plant => plant.id == id) }
-
-pub spec fn Plot.names(self) -> [PlantId] { @plants.map(plant => plant.id) }
-
-// Care for `named` is for the plant `id`. Every plant in a plot has already come up.
-pub spec fn Plot.is_meant(self, named: PlantId, id: PlantId) -> Bool {
-  is_meant(named, named.day, id, @names())
-}
-
-pub spec fn Plot.has_wild_of(self, other: Plot) -> Bool {
-  every id: PlantId {
-    if id.origin is :wild(_) { @holds(id) == other.holds(id) }
-  }
-}
-
-pub spec fn Plot.pots_only_when_full(self) -> Bool {
-  is_full(@plants) or @plants.all(plant => plant.place is :bed(_))
-}
-
-// No plant is from after that day, and none of that day's is this mother's.
-pub spec fn Plot.can_bear(self, mother: PlantId, day: Day) -> Bool {
-  every plant in @plants {
-    plant.id.day < day or (plant.id.day == day and not descends_from(plant.id, mother))
-  }
-}
-
-// Every plant of the other person's is where it was, and is placed as it was.
-pub spec fn Plot.respects(self, before: Plot, gardener: Gardener) -> Bool {
-  @plants.size >= before.plants.size and every at, plant in before.plants {
-    if plant.belongs_to(gardener.other()) {
-      @plants[at].place == plant.place and @plants[at].placed_by == plant.placed_by
-    }
-  }
-}
-
-// It has the plants that it had before, and any others are wild.
-pub spec fn Plot.follows(self, before: Plot) -> Bool {
-  @plants.size >= before.plants.size and every at, plant in @plants {
-    if at < before.plants.size {
-      plant.id == before.plants[at].id
-    } else {
-      plant.id.origin is :wild(_)
-    }
-  }
-}
-
-// Each plant that's named has been watered, and nothing else has changed.
-pub spec fn Plot.is_watering_of(self, before: Plot, gardener: Gardener, ids: [PlantId]) -> Bool {
-  @plants.size == before.plants.size and every at, plant in before.plants {
-    if ids.any(id => before.is_meant(id, plant.id)) {
-      @plants[at] == Occupant { ..plant, growth: @plants[at].growth }
-        and @plants[at].growth.is_watering_of(plant.growth, gardener)
-    } else {
-      @plants[at] == plant
-    }
-  }
-}
+// The plant that a gardener saw as `id`, whatever its name is now.
+pub fn Plot.look_up(self, id: PlantId) -> read Occupant? { @plants[try recognize(@plants, id)] }
 
 // Adds a gardener's planting, and waters it in. If its bed is taken, one of the two plants moves.
 pub fn Plot.sow(edit self, gardener: Gardener, id: PlantId) {
@@ -135,7 +82,7 @@ pub fn Plot.sow(edit self, gardener: Gardener, id: PlantId) {
 pub fn Plot.water(edit self, gardener: Gardener, id: PlantId) {
   // It goes to the plant that was meant if that's there, and never to another.
   claim every at, plant in old @plants {
-    if (old self).is_meant(id, plant.id) {
+    if is_meant(id, plant.id, (old self).names()) {
       @plants[at].growth.water_left(gardener) == damp_nights
     } else {
       @plants[at] == plant
@@ -143,7 +90,7 @@ pub fn Plot.water(edit self, gardener: Gardener, id: PlantId) {
   }
 
   // The watering may have arrived ahead of the planting. It counts once that comes.
-  if @find(id) is some(at) { @plants[at].growth.water(gardener) }
+  if recognize(@plants, id) is some(at) { @plants[at].growth.water(gardener) }
 }
 
 pub fn Plot.water_each(edit self, gardener: Gardener, ids: [PlantId]) {
@@ -161,14 +108,14 @@ pub fn Plot.water_each(edit self, gardener: Gardener, ids: [PlantId]) {
 pub fn Plot.pick(edit self, id: PlantId) -> Occupant? {
   // The plant that was meant is left without a flower, and no other is touched.
   claim every at, plant in old @plants {
-    if (old self).is_meant(id, plant.id) {
+    if is_meant(id, plant.id, (old self).names()) {
       @plants[at].growth.stage != :open
     } else {
       @plants[at] == plant
     }
   }
 
-  at = try @find(id)
+  at = try recognize(@plants, id)
   if @plants[at].growth.cut_flower() { @plants[at] } else { none }
 }
 
@@ -187,7 +134,8 @@ pub fn Plot.move(edit self, gardener: Gardener, id: PlantId, to: Destination) {
   // The other person's plants stay as they are, and so do all that it names neither by name nor by
   // bed.
   claim every at, plant in old @plants {
-    is_named = (old self).is_meant(id, plant.id) or (to is :bed(bed) and plant.place == :bed(bed))
+    is_named =
+      is_meant(id, plant.id, (old self).names()) or (to is :bed(bed) and plant.place == :bed(bed))
     if plant.belongs_to(gardener.other()) or not is_named { @plants[at] == plant }
   }
 
@@ -195,7 +143,7 @@ pub fn Plot.move(edit self, gardener: Gardener, id: PlantId, to: Destination) {
   claim every at, plant in old @plants {
     if @plants[at].place == plant.place {
       @plants[at].placed_by == plant.placed_by
-    } else if (old self).is_meant(id, plant.id) and @plants[at].place is :bed(_) {
+    } else if is_meant(id, plant.id, (old self).names()) and @plants[at].place is :bed(_) {
       to is :bed(_) and @plants[at].placed_by == gardener
     } else {
       @plants[at].placed_by is none
@@ -204,7 +152,7 @@ pub fn Plot.move(edit self, gardener: Gardener, id: PlantId, to: Destination) {
 
   // If nothing of the other person's is in the way, the plant goes where it was sent.
   claim every at, plant in old @plants {
-    if (old self).is_meant(id, plant.id) and not plant.belongs_to(gardener.other()) {
+    if is_meant(id, plant.id, (old self).names()) and not plant.belongs_to(gardener.other()) {
       match to {
         :bed(bed) => @plants[at].place == :bed(bed)
           or (old @plants).any(
@@ -217,7 +165,7 @@ pub fn Plot.move(edit self, gardener: Gardener, id: PlantId, to: Destination) {
 
   claim if to is :bed(_) and (old self).pots_only_when_full() { @pots_only_when_full() }
 
-  at = @find(id) else return
+  at = recognize(@plants, id) else return
   if not @plants[at].gives_way_to(gardener) { return }
 
   from = @plants[at].place
@@ -293,57 +241,10 @@ pub fn Plot.add_wild(
       == credits.any(credit => credit.gardener == gardener)
   }
 
-  origin = @next_origin(mother, seed.color)
+  origin = next_origin(@plants, mother, seed.color)
   place = take_spare_place(@plants, edit @pots, near)
   id = PlantId { day, origin, bed: if place is :bed(bed) { bed } else { near }, seed }
   started_by = Gardener.all.filter(gardener => credits.any(credit => credit.gardener == gardener))
   @plants.push(Occupant { id, place, growth: Growth.new(), started_by })
   id
 }
-
-// Each color is counted apart, so late news that adds or undoes a seedling renames no other
-// color's.
-fn Plot.next_origin(self, mother: PlantId, color: Color) -> Origin {
-  var number = 0
-  loop {
-    // Each pass leaves behind the plant that has this number.
-    decreases @plants.count(
-      plant => plant.id.origin is :wild(taken)
-        and taken.births.last() is some(birth)
-        and birth.number >= number
-    )
-
-    origin: Origin = :wild(mother.lineage().then(Birth { color, number }))
-    if @plants.all(plant => plant.id.origin != origin) { return origin }
-    number += 1
-  }
-}
-
-// The plant that a gardener saw as `id`. Late news can change a wild plant's bed, birthday and
-// birth order. The birthday counts first, since adding or undoing a sibling leaves that alone.
-pub fn Plot.find(self, id: PlantId) -> Int? {
-  claim if result is some(at) { 0 <= at < @plants.size }
-  claim every at, plant in @plants { (result == at) == @is_meant(id, plant.id) }
-
-  // Care never passes over a plant with the chosen one's mother, color and birthday, and never goes
-  // to one that came up later.
-  claim every at, plant in @plants {
-    if is_same_start(id, plant.id) { result == at }
-  }
-
-  claim if result is some(at) { @plants[at].id.day <= id.day }
-
-  older = @plants.partition_point(plant => plant.id.day < id.day)
-  if id.origin is :sown(_, _) {
-    return older + try @plants[older..].find_where(plant => plant.id == id)
-  }
-
-  for at in older..@plants.size {
-    if @plants[at].id.day > id.day { break }
-    if @plants[at].id.is_sibling_of(id) { return at }
-  }
-
-  @plants[..older].find_where(plant => plant.id.origin == id.origin)
-}
-
-pub fn Plot.look_up(self, id: PlantId) -> read Occupant? { @plants[try @find(id)] }

@@ -11,7 +11,7 @@ import ./spec/evidence {
   may_water, nights_owed, surely_waters, was_any_potted, was_moved, was_picked, was_sown,
 }
 import ./spec/happenings { cared_for, has_offspring, has_true_lineage, involves }
-import ./spec/identity { is_meant, is_sower }
+import ./spec/identity { is_meant, is_sower, present_on }
 
 part fairness
 
@@ -103,7 +103,7 @@ fn History.apply(edit self, action: Action, actions: ProofOnly<[Action]>, done: 
   spec names = @plot.names()
   prove every named: PlantId {
     every id: PlantId {
-      @plot.is_meant(named, id) == is_meant(named, action.day, id, names)
+      is_meant(named, id, names) == is_meant(named, id, present_on(names, action.day))
     }
   }
 

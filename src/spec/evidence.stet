@@ -2,7 +2,7 @@
 // calls none of the code that it judges.
 
 import ../action { Action, Gardener, PlantId }
-import ./identity { is_meant }
+import ./identity { is_meant, present_on }
 
 pub spec fn was_sown(actions: [Action], id: PlantId) -> Bool {
   id.origin is :sown(gardener, turn)
@@ -20,7 +20,7 @@ pub spec fn was_picked(
     action.day == day
       and action.gardener == picker
       and action.deed is :pick(named)
-      and is_meant(named, action.day, id, names)
+      and is_meant(named, id, present_on(names, action.day))
   }
 }
 
@@ -36,7 +36,7 @@ pub spec fn was_moved(
     action.day <= day
       and action.gardener == mover
       and action.deed is :move(named, :bed(_))
-      and is_meant(named, action.day, id, names)
+      and is_meant(named, id, present_on(names, action.day))
   }
 }
 
@@ -46,8 +46,8 @@ pub spec fn was_any_potted(actions: [Action], today: Int) -> Bool {
 
 pub spec fn may_water(action: Action, id: PlantId, names: [PlantId]) -> Bool {
   match action.deed {
-    :water(named) => is_meant(named, action.day, id, names)
-    :water_row(chosen) => chosen.any(named => is_meant(named, action.day, id, names))
+    :water(named) => is_meant(named, id, present_on(names, action.day))
+    :water_row(chosen) => chosen.any(named => is_meant(named, id, present_on(names, action.day)))
     :plant(_, _) => sows(action, id)
     :pick(_) | :move(_, _) => false
   }

@@ -29,12 +29,18 @@ pub spec fn is_same_start(a: PlantId, b: PlantId) -> Bool {
   a == b or (a.day == b.day and are_siblings(a, b))
 }
 
-// Care that's given on `day` to the plant that a gardener saw as `named` is for the plant `id`.
-pub spec fn is_meant(named: PlantId, day: Int, id: PlantId, names: [PlantId]) -> Bool {
+// Care for the plant that a gardener saw as `named` is for the plant `id`, when the plants that
+// have come up are those in `present`.
+pub spec fn is_meant(named: PlantId, id: PlantId, present: [PlantId]) -> Bool {
   if is_same_start(named, id) { return true }
   is_same_lineage(named, id)
     and id.day < named.day
-    and not names.any(other => other.day <= day and is_same_start(named, other))
+    and not present.any(other => is_same_start(named, other))
+}
+
+// Those of the plants that had come up by that day.
+pub spec fn present_on(names: [PlantId], day: Int) -> [PlantId] {
+  names.filter(id => id.day <= day)
 }
 
 // Its lineage is its mother's, and one birth more.
