@@ -12,9 +12,7 @@ import ./src/occupant { Occupant }
 import ./src/plot { Plot }
 import ./src/replay { helped_up, replay }
 import ./src/seed { Seed }
-import ./src/spec/evidence {
-  may_water, nights_owed, surely_waters, was_any_potted, was_moved, was_picked, was_sown,
-}
+import ./src/spec/evidence { Evidence }
 import ./src/spec/happenings { cared_for, gave_rise_to, has_offspring, has_true_lineage, involves }
 import ./src/spec/identity { is_meant, is_sower }
 
@@ -232,6 +230,8 @@ export fn Garden.basket(self, gardener: Gardener) -> List<Flower> {
 
 // The plants as they are after a day's actions, oldest first. The day may be past or still to come.
 export fn Garden.plants(self, today: Day) -> List<Plant> {
+  spec evidence = Evidence { actions: @archive.actions(), names: names_of(result) }
+
   // Every planting is kept.
   claim every action in @archive.actions() {
     if action.day <= today and action.deed is :plant(bed, seed) {
@@ -244,26 +244,21 @@ export fn Garden.plants(self, today: Day) -> List<Plant> {
 
   // Every plant that isn't wild was really planted by then.
   claim every plant in result {
-    if plant.id.origin is not :wild(_) {
-      plant.id.day <= today and was_sown(@archive.actions(), plant.id)
-    }
+    if plant.id.origin is not :wild(_) { plant.id.day <= today and evidence.was_sown(plant.id) }
   }
 
   // A planting is its sower's, and a wild plant is only ever owned by someone who had moved it.
   claim every plant in result {
     match plant.id.origin {
       :sown(sower, _) => plant.owner == sower
-      :wild(_) => if plant.owner is some(owner) {
-        was_moved(@archive.actions(), names_of(result), owner, plant.id, today)
-      }
+      :wild(_) => if plant.owner is some(owner) { evidence.was_moved(owner, plant.id, today) }
     }
   }
 
   // Water keeps a plant damp for 3 nights.
   claim every plant in result {
     every action in @archive.actions() {
-      if surely_waters(action, plant.id, names_of(result))
-          and action.day <= today < action.day + 3 {
+      if evidence.surely_waters(action, plant.id) and action.day <= today < action.day + 3 {
         plant.is_damp
       }
     }
@@ -273,7 +268,7 @@ export fn Garden.plants(self, today: Day) -> List<Plant> {
   claim every plant in result {
     if plant.is_damp {
       any action in @archive.actions() {
-        may_water(action, plant.id, names_of(result)) and action.day <= today < action.day + 3
+        evidence.may_water(action, plant.id) and action.day <= today < action.day + 3
       }
     }
   }
@@ -289,8 +284,7 @@ export fn Garden.plants(self, today: Day) -> List<Plant> {
   }
 
   // Nothing is in a pot while a bed is free, until someone moves a plant to a pot.
-  claim if result.any(plant => plant.place is :pot(_))
-      and not was_any_potted(@archive.actions(), today) {
+  claim if result.any(plant => plant.place is :pot(_)) and not evidence.was_any_potted(today) {
     every bed: Bed { result.any(plant => plant.place == :bed(bed)) }
   }
 
@@ -300,7 +294,7 @@ export fn Garden.plants(self, today: Day) -> List<Plant> {
 // What the other gardener's care has made possible up to today, oldest first. Late news can rewrite
 // it.
 export fn Garden.diary(self, reader: Gardener, today: Day) -> List<Entry> {
-  spec names = names_of(@plants(today))
+  spec evidence = Evidence { actions: @archive.actions(), names: names_of(@plants(today)) }
 
   // Each entry thanks the other person, for care of plants that had a part in what happened.
   claim every entry in result {
@@ -315,9 +309,7 @@ export fn Garden.diary(self, reader: Gardener, today: Day) -> List<Entry> {
   // If it says that they planted something, they did.
   claim every entry in result {
     every care in entry.care {
-      if care is :planted(id) {
-        is_sower(entry.helper, id) and was_sown(@archive.actions(), id)
-      }
+      if care is :planted(id) { is_sower(entry.helper, id) and evidence.was_sown(id) }
     }
   }
 
@@ -336,7 +328,7 @@ export fn Garden.diary(self, reader: Gardener, today: Day) -> List<Entry> {
     every care in entry.care {
       if care is :watered(id, nights) {
         1 <= nights <= id.seed.species.nights_to_flower
-          and nights <= nights_owed(@archive.actions(), names, entry.helper, id, entry.day)
+          and nights <= evidence.nights_owed(entry.helper, id, entry.day)
       }
     }
   }
@@ -346,17 +338,14 @@ export fn Garden.diary(self, reader: Gardener, today: Day) -> List<Entry> {
   claim every entry in result {
     every care in entry.care {
       if care is :moved(id) {
-        has_offspring(entry.happening)
-          and was_moved(@archive.actions(), names, entry.helper, id, entry.day - 1)
+        has_offspring(entry.happening) and evidence.was_moved(entry.helper, id, entry.day - 1)
       }
     }
   }
 
   // If it says that you picked a flower, you picked from that very plant on that day.
   claim every entry in result {
-    if entry.happening is :picked(_, id) {
-      was_picked(@archive.actions(), names, reader, id, entry.day)
-    }
+    if entry.happening is :picked(_, id) { evidence.was_picked(reader, id, entry.day) }
   }
 
   // Care finds a plant's mother by lineage, so a newborn's has to continue its mother's.

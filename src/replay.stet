@@ -7,13 +7,11 @@ import ./growth { damp_nights }
 import ./night { is_birth, is_night, pass_night }
 import ./occupant { Occupant }
 import ./plot { Plot }
-import ./spec/evidence {
-  may_water, nights_owed, surely_waters, was_any_potted, was_moved, was_picked, was_sown,
-}
+import ./spec/evidence { Evidence }
 import ./spec/happenings { cared_for, has_offspring, has_true_lineage, involves }
-import ./spec/identity { is_meant, is_sower, present_on }
+import ./spec/identity { is_meant, is_sower }
 
-part fairness
+part laws/replay_invariant, laws/fair_credit, laws/water_counts, laws/settled_past
 
 pub data History { plot: Plot, events: List<Event> }
 
@@ -21,8 +19,10 @@ pub data History { plot: Plot, events: List<Event> }
 pub fn replay(actions: [Action], today: Day) -> History {
   proved require actions.strictly_sorted(comes_before)
 
+  spec evidence = result.evidence(actions)
+
   claim every plant in result.plot.plants {
-    plant.id.origin is :wild(_) or (plant.id.day <= today and was_sown(actions, plant.id))
+    plant.id.origin is :wild(_) or (plant.id.day <= today and evidence.was_sown(plant.id))
   }
 
   claim every action in actions {
@@ -31,20 +31,24 @@ pub fn replay(actions: [Action], today: Day) -> History {
     }
   }
 
-  claim result.credits_starts_fairly(today)
-    and result.credits_water_fairly(actions, result.plot.names())
-  claim result.names_plants_truly(actions, result.plot.names())
-    and result.credits_moves_fairly(actions, result.plot.names(), today)
-  claim result.is_damp_as_watered(actions, result.plot.names(), today)
+  claim result.credits_starts_fairly(today) and result.credits_water_fairly(evidence)
+  claim result.names_plants_truly(evidence) and result.credits_moves_fairly(evidence, today)
+  claim result.is_damp_as_watered(evidence, today)
   claim every plant in result.plot.plants { plant.id.day <= today }
-  claim result.plot.pots_only_when_full() or was_any_potted(actions, today)
+  claim result.plot.pots_only_when_full() or evidence.was_any_potted(today)
 
   // Wild plants come up only at night.
   claim result.plot.has_wild_of(morning_of(before_day(actions, today), today).plot)
 
   earlier = before_day(actions, today)
   var history = morning_of(earlier, today)
-  proof later_actions_are_fair(history, earlier, actions, history.plot.names(), today)
+  proof stays_fair(
+    history,
+    history.evidence(earlier),
+    history.evidence(actions),
+    earlier.size,
+    today,
+  )
   spec morning = history.plot
   var done = earlier.size
   while done < actions.size and actions[done].day == today {
@@ -56,7 +60,7 @@ pub fn replay(actions: [Action], today: Day) -> History {
     done += 1
   }
 
-  proof counted_water_is_damp(history, actions, history.plot.names(), done, today)
+  proof counted_water_is_damp(history, history.evidence(actions), done, today)
   history
 }
 
@@ -84,7 +88,7 @@ pub fn morning_of(earlier: [Action], today: Day) -> History {
 fn History.apply(edit self, action: Action, actions: ProofOnly<[Action]>, done: ProofOnly<Int>) {
   proved require actions.strictly_sorted(comes_before) and actions.get(done) == action
   proved require if action.deed is :plant(bed, seed) { not @plot.holds(action.sown(bed, seed)) }
-  proved require @is_fair(actions, @plot.names(), done, action.day)
+  proved require @is_fair(@evidence(actions), done, action.day)
 
   // Nothing that a gardener does moves a plant while it's the other person's.
   claim @plot.respects(old @plot, action.gardener)
@@ -93,17 +97,17 @@ fn History.apply(edit self, action: Action, actions: ProofOnly<[Action]>, done: 
     @plot.pots_only_when_full()
   }
 
-  claim @is_fair(actions, @plot.names(), done + 1, action.day)
+  claim @is_fair(@evidence(actions), done + 1, action.day)
   claim every plant in old @plot.plants { @plot.holds(plant.id) }
   claim every plant in @plot.plants {
     (old @plot).holds(plant.id)
       or (action.deed is :plant(bed, seed) and plant.id == action.sown(bed, seed))
   }
 
-  spec names = @plot.names()
+  spec evidence = @evidence(actions)
   prove every named: PlantId {
     every id: PlantId {
-      is_meant(named, id, names) == is_meant(named, id, present_on(names, action.day))
+      is_meant(named, id, @plot.names()) == is_meant(named, id, evidence.present_on(action.day))
     }
   }
 
@@ -121,10 +125,10 @@ fn History.apply(edit self, action: Action, actions: ProofOnly<[Action]>, done: 
 
   prove @has_fair_starts(action.day)
   prove @credits_starts_fairly(action.day)
-  prove @counts_water(actions, names, done + 1, action.day)
-  prove @credits_water_fairly(actions, names)
-  prove @credits_moves_fairly(actions, names, action.day)
-  proof new_names_are_fair(self, actions, names, @plot.names(), done + 1, action.day)
+  prove @counts_water(evidence, done + 1, action.day)
+  prove @credits_water_fairly(evidence)
+  prove @credits_moves_fairly(evidence, action.day)
+  proof stays_fair(self, evidence, @evidence(actions), done + 1, action.day)
 }
 
 // Nothing changes once all of the soil is dry, so a long silence or a wrong clock costs no time.
@@ -136,30 +140,24 @@ fn History.pass_nights(
   done: ProofOnly<Int>,
 ) {
   proved require from <= to
+    and done <= actions.size
     and is_quiet(actions, done, from, to)
-    and @is_fair(actions, @plot.names(), done, from)
+    and @is_fair(@evidence(actions), done, from)
 
-  claim @plot.follows(old @plot) and @is_fair(actions, @plot.names(), done, to)
+  claim @plot.follows(old @plot) and @is_fair(@evidence(actions), done, to)
   claim if (old @plot).pots_only_when_full() { @plot.pots_only_when_full() }
 
   for evening in Int(from)..min(Int(to), Int(from) + damp_nights) {
-    invariant @is_fair(actions, @plot.names(), done, Day(evening))
+    invariant @is_fair(@evidence(actions), done, Day(evening))
     invariant @is_dry_within(from + damp_nights - evening)
 
     spec before = self
     pass_night(edit @plot, edit @events, Day(evening + 1))
-    proof new_names_are_fair(
-      before,
-      actions,
-      before.plot.names(),
-      @plot.names(),
-      done,
-      Day(evening),
-    )
-    proof night_is_fair(before, self, actions, @plot.names(), done, Day(evening + 1))
+    proof stays_fair(before, before.evidence(actions), @evidence(actions), done, Day(evening))
+    proof night_is_fair(before, self, @evidence(actions), done, Day(evening + 1))
   }
 
   proof if to > from + damp_nights {
-    dry_nights_are_fair(self, actions, @plot.names(), done, from + damp_nights, to)
+    dry_nights_are_fair(self, @evidence(actions), done, from + damp_nights, to)
   }
 }

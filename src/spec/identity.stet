@@ -38,11 +38,6 @@ pub spec fn is_meant(named: PlantId, id: PlantId, present: [PlantId]) -> Bool {
     and not present.any(other => is_same_start(named, other))
 }
 
-// Those of the plants that had come up by that day.
-pub spec fn present_on(names: [PlantId], day: Int) -> [PlantId] {
-  names.filter(id => id.day <= day)
-}
-
 // Its lineage is its mother's, and one birth more.
 pub spec fn descends_from(young: PlantId, mother: PlantId) -> Bool {
   :wild(Lineage { planting, births }) = young.origin else return false
