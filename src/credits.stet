@@ -59,3 +59,14 @@ spec fn is_earned(credit: Credit, plant: Occupant, nights: [Waterer]) -> Bool {
   :watered(_, count) = credit.care else return true
   1 <= count == nights.count(waterer => waterer == :only(credit.gardener))
 }
+
+// A credit for water is also for no more nights than the plant has had from that gardener alone.
+pub spec fn is_for_flower(credit: Credit, plant: Occupant) -> Bool {
+  accounts_for(plant, credit)
+    and if credit.care is :watered(_, nights) {
+      1 <= nights <= plant.id.seed.species.nights_to_flower
+        and nights <= plant.growth.nights_alone(credit.gardener)
+    } else {
+      true
+    }
+}

@@ -2,7 +2,7 @@
 
 import ./action { Day, Gardener, PlantId }
 import ./bed { Bed }
-import ./credits { accounts_for, flower_credits, offspring_credits }
+import ./credits { accounts_for, flower_credits, is_for_flower, offspring_credits }
 import ./diary { Credit, Event }
 import ./growth { Growth, Waterer }
 import ./occupant { Occupant }

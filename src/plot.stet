@@ -3,7 +3,7 @@
 import ./action { Day, Gardener, PlantId }
 import ./bed { Bed, Destination, Place }
 import ./diary { Credit }
-import ./growth { Growth, Ripening, damp_nights }
+import ./growth { Growth, Ripening }
 import ./naming { can_be_told_apart, is_oldest_first, next_origin, recognize }
 import ./occupant { Occupant }
 import ./places { are_pots_of, bed_for_move, find_in_bed, is_full, take_spare_place }
@@ -81,13 +81,7 @@ pub fn Plot.sow(edit self, gardener: Gardener, id: PlantId) {
 
 pub fn Plot.water(edit self, gardener: Gardener, id: PlantId) {
   // It goes to the plant that was meant if that's there, and never to another.
-  claim every at, plant in old @plants {
-    if is_meant(id, plant.id, (old self).names()) {
-      @plants[at].growth.water_left(gardener) == damp_nights
-    } else {
-      @plants[at] == plant
-    }
-  }
+  claim @is_watering_of(old self, gardener, [id])
 
   // The watering may have arrived ahead of the planting. It counts once that comes.
   if recognize(@plants, id) is some(at) { @plants[at].growth.water(gardener) }
@@ -112,6 +106,14 @@ pub fn Plot.pick(edit self, id: PlantId) -> Occupant? {
       @plants[at].growth.stage != :open
     } else {
       @plants[at] == plant
+    }
+  }
+
+  claim if result is some(cut) {
+    any at, plant in old @plants {
+      is_meant(id, plant.id, (old self).names())
+        and plant.growth.stage == :open
+        and cut == @plants[at]
     }
   }
 

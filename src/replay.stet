@@ -1,19 +1,27 @@
 // Works out the garden's history from its actions, always from the beginning.
 
 import ./action { Action, Day, Gardener, PlantId, before_day, comes_before }
-import ./credits { flower_credits }
-import ./diary { Event, Happening }
-import ./growth { damp_nights }
+import ./credits { flower_credits, is_for_flower }
+import ./diary { Event }
+import ./growth { Growth, damp_nights }
 import ./night { is_birth, is_night, pass_night }
 import ./occupant { Occupant }
 import ./plot { Plot }
-import ./spec/evidence { Evidence }
+import ./spec/evidence { Evidence, sows }
 import ./spec/happenings { cared_for, has_offspring, has_true_lineage, involves }
 import ./spec/identity { is_meant, is_sower }
 
-part laws/replay_invariant, laws/fair_credit, laws/water_counts, laws/settled_past
+part laws/replay_invariant
+part laws/action_steps
+part laws/fair_credit
+part laws/water_counts
+part laws/settled_past
 
-pub data History { plot: Plot, events: List<Event> }
+pub data History {
+  plot: Plot,
+  events: List<Event>,
+  applied: ProofOnly<List<Action>> = proof_only([]),  // The actions so far.
+}
 
 // The garden after today's actions. Those that are dated later wait for their day.
 pub fn replay(actions: [Action], today: Day) -> History {
@@ -31,9 +39,7 @@ pub fn replay(actions: [Action], today: Day) -> History {
     }
   }
 
-  claim result.credits_starts_fairly(today) and result.credits_water_fairly(evidence)
-  claim result.names_plants_truly(evidence) and result.credits_moves_fairly(evidence, today)
-  claim result.is_damp_as_watered(evidence, today)
+  claim result.gives_fair_credit(evidence, today) and result.is_damp_as_watered(evidence, today)
   claim every plant in result.plot.plants { plant.id.day <= today }
   claim result.plot.pots_only_when_full() or evidence.was_any_potted(today)
 
@@ -42,25 +48,17 @@ pub fn replay(actions: [Action], today: Day) -> History {
 
   earlier = before_day(actions, today)
   var history = morning_of(earlier, today)
-  proof stays_fair(
-    history,
-    history.evidence(earlier),
-    history.evidence(actions),
-    earlier.size,
-    today,
-  )
   spec morning = history.plot
   var done = earlier.size
   while done < actions.size and actions[done].day == today {
-    invariant earlier.size <= done <= actions.size and is_quiet(actions, done, today, today)
-    invariant history.is_replay_of(actions, done, today)
-    invariant history.plot.has_wild_of(morning)
+    invariant earlier.size <= done <= actions.size
+    invariant history.is_replay_of(actions[..done], today) and history.plot.has_wild_of(morning)
 
-    history.apply(actions[done], proof_only(actions), proof_only(done))
+    history.apply(actions[done])
     done += 1
   }
 
-  proof counted_water_is_damp(history, history.evidence(actions), done, today)
+  proof later_actions_can_wait(history, actions, done, today)
   history
 }
 
@@ -68,96 +66,77 @@ pub fn replay(actions: [Action], today: Day) -> History {
 pub fn morning_of(earlier: [Action], today: Day) -> History {
   proved require earlier.strictly_sorted(comes_before) and earlier.all(action => action.day < today)
 
-  claim result.is_replay_of(earlier, earlier.size, today)
+  claim result.is_replay_of(earlier, today)
 
   var history = History { plot: Plot.new(), events: [] }, day: Day = 0
   for done, action in earlier {
-    invariant history.is_replay_of(earlier, done, day)
-    invariant day <= today and is_quiet(earlier, done, day, day)
+    invariant history.is_replay_of(earlier[..done], day)
+    invariant day == if done == 0 { 0 } else { earlier[done - 1].day }
 
-    history.pass_nights(day, action.day, proof_only(earlier), proof_only(done))
+    history.pass_nights(day, action.day)
     day = action.day
-    history.apply(action, proof_only(earlier), proof_only(done))
+    history.apply(action)
   }
 
-  history.pass_nights(day, today, proof_only(earlier), proof_only(earlier.size))
+  history.pass_nights(day, today)
   history
 }
 
-// Here and below, only the proofs in fairness.stet use `actions` and `done`.
-fn History.apply(edit self, action: Action, actions: ProofOnly<[Action]>, done: ProofOnly<Int>) {
-  proved require actions.strictly_sorted(comes_before) and actions.get(done) == action
-  proved require if action.deed is :plant(bed, seed) { not @plot.holds(action.sown(bed, seed)) }
-  proved require @is_fair(@evidence(actions), done, action.day)
+fn History.apply(edit self, action: Action) {
+  proved require @is_ready_for(action)
 
   // Nothing that a gardener does moves a plant while it's the other person's.
   claim @plot.respects(old @plot, action.gardener)
 
-  claim if (old @plot).pots_only_when_full() and action.deed is not :move(_, :pot) {
-    @plot.pots_only_when_full()
-  }
-
-  claim @is_fair(@evidence(actions), done + 1, action.day)
-  claim every plant in old @plot.plants { @plot.holds(plant.id) }
-  claim every plant in @plot.plants {
-    (old @plot).holds(plant.id)
-      or (action.deed is :plant(bed, seed) and plant.id == action.sown(bed, seed))
-  }
-
-  spec evidence = @evidence(actions)
-  prove every named: PlantId {
-    every id: PlantId {
-      is_meant(named, id, @plot.names()) == is_meant(named, id, evidence.present_on(action.day))
-    }
-  }
+  claim is_action(old self, self, action) and @plot.has_wild_of(old @plot)
+  claim @is_replay_of(old @applied + [action], action.day)
 
   match action.deed {
     :plant(bed, seed) => @plot.sow(action.gardener, action.sown(bed, seed))
     :water(id) => @plot.water(action.gardener, id)
     :water_row(ids) => @plot.water_each(action.gardener, ids)
     :move(id, to) => @plot.move(action.gardener, id, to)
-    :pick(id) => if @plot.pick(id) is some(plant) {
-      happening: Happening = :picked(action.gardener, plant.id)
-      credits = flower_credits(plant, plant.growth.flower_nights)
-      @events.push(Event { day: action.day, happening, credits })
-    }
+    :pick(id) => if @plot.pick(id) is some(plant) { @events.push(pick_event(action, plant)) }
   }
 
-  prove @has_fair_starts(action.day)
-  prove @credits_starts_fairly(action.day)
-  prove @counts_water(evidence, done + 1, action.day)
-  prove @credits_water_fairly(evidence)
-  prove @credits_moves_fairly(evidence, action.day)
-  proof stays_fair(self, evidence, @evidence(actions), done + 1, action.day)
+  @applied = proof_only(@applied + [action])
+  prove is_action(old self, self, action) by { cases action.deed }
+  proof action_keeps_invariant(old self, self, action)
+}
+
+fn pick_event(action: Action, plant: Occupant) -> Event {
+  proved require plant.growth.suits(plant.id.seed.species)
+
+  claim every credit in result.credits {
+    is_for_flower(credit, plant) and credit.care is not :moved(_)
+  }
+
+  credits = flower_credits(plant, plant.growth.flower_nights)
+  Event { day: action.day, happening: :picked(action.gardener, plant.id), credits }
 }
 
 // Nothing changes once all of the soil is dry, so a long silence or a wrong clock costs no time.
-fn History.pass_nights(
-  edit self,
-  from: Day,
-  to: Day,
-  actions: ProofOnly<[Action]>,
-  done: ProofOnly<Int>,
-) {
-  proved require from <= to
-    and done <= actions.size
-    and is_quiet(actions, done, from, to)
-    and @is_fair(@evidence(actions), done, from)
+fn History.pass_nights(edit self, from: Day, to: Day) {
+  proved require from <= to and @is_replay_of(@applied, from)
 
-  claim @plot.follows(old @plot) and @is_fair(@evidence(actions), done, to)
+  claim @plot.follows(old @plot) and @is_replay_of(old @applied, to)
   claim if (old @plot).pots_only_when_full() { @plot.pots_only_when_full() }
 
   for evening in Int(from)..min(Int(to), Int(from) + damp_nights) {
-    invariant @is_fair(@evidence(actions), done, Day(evening))
+    invariant @is_replay_of(old @applied, evening)
     invariant @is_dry_within(from + damp_nights - evening)
 
-    spec before = self
-    pass_night(edit @plot, edit @events, Day(evening + 1))
-    proof stays_fair(before, before.evidence(actions), @evidence(actions), done, Day(evening))
-    proof night_is_fair(before, self, @evidence(actions), done, Day(evening + 1))
+    @wake_on(Day(evening + 1))
   }
 
-  proof if to > from + damp_nights {
-    dry_nights_are_fair(self, @evidence(actions), done, from + damp_nights, to)
-  }
+  proof if to > from + damp_nights { dry_nights_keep_invariant(self, from + damp_nights, to) }
+}
+
+fn History.wake_on(edit self, day: Day) {
+  proved require @is_replay_of(@applied, day - 1)
+
+  claim is_night(old @plot, old @events, @plot, @events, day)
+  claim @is_replay_of(old @applied, day) by { night_keeps_invariant(old self, self, day) }
+
+  pass_night(edit @plot, edit @events, day)
 }

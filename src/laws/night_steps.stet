@@ -81,16 +81,6 @@ spec fn is_newborn(plant: Occupant, day: Day) -> Bool {
     and plant.placed_by is none
 }
 
-spec fn is_for_flower(credit: Credit, plant: Occupant) -> Bool {
-  accounts_for(plant, credit)
-    and if credit.care is :watered(_, nights) {
-      1 <= nights <= plant.id.seed.species.nights_to_flower
-        and nights <= plant.growth.nights_alone(credit.gardener)
-    } else {
-      true
-    }
-}
-
 proof fn add_event(
   evening: Plot,
   earlier: [Event],

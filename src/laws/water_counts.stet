@@ -3,12 +3,11 @@
 
 part of replay
 
-// The plant's counters agree with the actions, of which the first `done` have been replayed.
+// The plant's counters agree with the actions.
 spec fn is_water_counted(
   plant: Occupant,
   gardener: Gardener,
   evidence: Evidence,
-  done: Int,
   today: Int,
 ) -> Bool {
   left = plant.growth.water_left(gardener)
@@ -19,16 +18,16 @@ spec fn is_water_counted(
         and action.day <= today
         and today + left <= action.day + 3
     })
-    and every at, action in evidence.actions {
-      if at < done and action.gardener == gardener and evidence.surely_waters(action, plant.id) {
+    and every action in evidence.actions {
+      if action.gardener == gardener and evidence.surely_waters(action, plant.id) {
         today + left >= action.day + 3
       }
     }
 }
 
-spec fn History.counts_water(self, evidence: Evidence, done: Int, today: Int) -> Bool {
+spec fn History.counts_water(self, evidence: Evidence, today: Int) -> Bool {
   every plant in @plot.plants {
-    every gardener: Gardener { is_water_counted(plant, gardener, evidence, done, today) }
+    every gardener: Gardener { is_water_counted(plant, gardener, evidence, today) }
   }
 }
 
@@ -62,48 +61,42 @@ proof fn owed_only_grows(evidence: Evidence, helper: Gardener, id: PlantId, from
   if from < to { owed_only_grows(evidence, helper, id, from, to - 1) }
 }
 
-proof fn night_is_fair(
-  evening: History,
-  morning: History,
-  evidence: Evidence,
-  done: Int,
-  day: Day,
-) {
-  require day > 0, is_quiet(evidence.actions, done, day - 1, day)
+proof fn action_counts_water(before: History, after: History, action: Action) {
+  require before.is_ready_for(action), is_action(before, after, action)
+
+  claim after.counts_water(after.evidence(after.applied), action.day)
+
+  past_is_settled(before.evidence(before.applied), after.evidence(after.applied), action.day)
+  all_are_present(before, action.day)
+}
+
+proof fn night_counts_water(evening: History, morning: History, evidence: Evidence, day: Day) {
+  require every action in evidence.actions { action.day < day }
   require every plant in evening.plot.plants { plant.id.day < day }
-  require evening.counts_water(evidence, done, day - 1), evening.credits_water_fairly(evidence)
+  require evening.counts_water(evidence, day - 1), evening.credits_water_fairly(evidence)
   require is_night(evening.plot, evening.events, morning.plot, morning.events, day)
 
-  claim morning.counts_water(evidence, done, day)
+  claim morning.counts_water(evidence, day)
   claim morning.credits_water_fairly(evidence)
 
   prove every at, plant in evening.plot.plants {
     every gardener: Gardener {
       plant.growth.nights_alone_by_morning(gardener)
           <= evidence.nights_owed(gardener, plant.id, day)
-        and is_water_counted(morning.plot.plants[at], gardener, evidence, done, day)
+        and is_water_counted(morning.plot.plants[at], gardener, evidence, day)
     }
   }
 }
 
-// This is why the replay may skip the nights after the soil has dried.
-proof fn dry_nights_are_fair(history: History, evidence: Evidence, done: Int, from: Int, to: Int) {
-  require from <= to, history.is_dry_within(0), history.counts_water(evidence, done, from)
+proof fn dry_nights_count_water(history: History, evidence: Evidence, from: Int, to: Int) {
+  require from <= to, history.is_dry_within(0), history.counts_water(evidence, from)
 
-  claim history.counts_water(evidence, done, to)
+  claim history.counts_water(evidence, to)
 
   prove every plant in history.plot.plants {
-    every gardener: Gardener { is_water_counted(plant, gardener, evidence, done, to) }
+    every gardener: Gardener { is_water_counted(plant, gardener, evidence, to) }
   } by {
     owed_only_grows(evidence, :child, plant.id, from, to)
     owed_only_grows(evidence, :parent, plant.id, from, to)
   }
-}
-
-// The replay's claim can be proved without this, but only by a long search.
-proof fn counted_water_is_damp(history: History, evidence: Evidence, done: Int, today: Int) {
-  require history.counts_water(evidence, done, today),
-    is_quiet(evidence.actions, done, today, today + 1)
-
-  claim history.is_damp_as_watered(evidence, today)
 }
