@@ -54,7 +54,7 @@ pub spec fn accounts_for(plant: Occupant, credit: Credit) -> Bool {
 }
 
 // A credit for water also counts just those of the nights that had only its gardener's.
-spec fn is_earned(credit: Credit, plant: Occupant, nights: [Waterer]) -> Bool {
+pub spec fn is_earned(credit: Credit, plant: Occupant, nights: [Waterer]) -> Bool {
   if not accounts_for(plant, credit) { return false }
   :watered(_, count) = credit.care else return true
   1 <= count == nights.count(waterer => waterer == :only(credit.gardener))

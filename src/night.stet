@@ -2,9 +2,9 @@
 
 import ./action { Day, Gardener, PlantId }
 import ./bed { Bed }
-import ./credits { accounts_for, flower_credits, is_for_flower, offspring_credits }
+import ./credits { accounts_for, flower_credits, is_earned, is_for_flower, offspring_credits }
 import ./diary { Credit, Event }
-import ./growth { Growth, Waterer }
+import ./growth { Growth, Ripening, Waterer }
 import ./occupant { Occupant }
 import ./places { free_beds, is_full }
 import ./plot { Plot }
@@ -29,39 +29,28 @@ pub fn pass_night(edit plot: Plot, edit events: List<Event>, day: Day) {
     invariant is_night(old plot, old events, plot, events, day)
     invariant if (old plot).pots_only_when_full() { plot.pots_only_when_full() }
 
-    credits = flower_credits(plant, ripening.nights)
-    prove every credit in credits {
-      cared_for(credit.care) == plant.id
-        and (old plot).plants.any(
-          was => accounts_for(was, credit) and is_owed_by_morning(was, credit)
-        )
-    }
-
-    if ripening.has_opened {
-      proof add_event(
-        old plot,
-        old events,
-        plot,
-        events,
-        Event { day, happening: :opened(plant.id), credits },
-        day,
-      )
-      events.push(Event { day, happening: :opened(plant.id), credits })
-    }
-
-    spec before = plot
-    offspring = if plant.id.seed.species == :vine {
-      spread(edit plot, day, plant, ripening.nights)
-    } else {
-      cross(edit plot, day, plant)
-    }
-
-    if offspring is some(event) {
-      prove stems_from(event, old plot)
-      proof add_offspring(old plot, old events, before, plot, events, event, day)
-      events.push(event)
-    }
+    ripen(edit plot, edit events, day, plant, ripening)
   }
+}
+
+// Records that a plant has opened, if it has, and lets it spread or cross.
+fn ripen(edit plot: Plot, edit events: List<Event>, day: Day, plant: Occupant, ripening: Ripening) {
+  proved require plot.plants.has(plant) and plot.can_bear(plant.id, day)
+
+  claim is_ripening(old plot, old events, plot, events, plant, ripening.nights, day)
+
+  if ripening.has_opened {
+    credits = flower_credits(plant, ripening.nights)
+    events.push(Event { day, happening: :opened(plant.id), credits })
+  }
+
+  offspring = if plant.id.seed.species == :vine {
+    spread(edit plot, day, plant, ripening.nights)
+  } else {
+    cross(edit plot, day, plant)
+  }
+
+  if offspring is some(event) { events.push(event) }
 }
 
 // A vine goes on growing while it's open, so its runner's `nights` needn't be its flower's.

@@ -9,23 +9,28 @@ pub spec fn is_birth(event: Event, gardener: Gardener, id: PlantId) -> Bool {
 }
 
 // All of an event's credits are for plants that had a part in it, and were there the day before.
-pub spec fn stems_from(event: Event, evening: Plot) -> Bool {
+spec fn stems_from(event: Event, evening: Plot) -> Bool {
   every credit in event.credits {
-    involves(event.happening, cared_for(credit.care))
-      and (credit.care is not :moved(_) or has_offspring(event.happening))
+    has_part_in(event, credit)
       and evening.plants.any(
         plant => accounts_for(plant, credit) and is_owed_by_morning(plant, credit)
       )
   }
 }
 
-pub spec fn is_owed_by_morning(plant: Occupant, credit: Credit) -> Bool {
+// A move has a part only in a runner or a cross.
+spec fn has_part_in(event: Event, credit: Credit) -> Bool {
+  involves(event.happening, cared_for(credit.care))
+    and (credit.care is not :moved(_) or has_offspring(event.happening))
+}
+
+spec fn is_owed_by_morning(plant: Occupant, credit: Credit) -> Bool {
   :watered(_, nights) = credit.care else return true
   1 <= nights <= plant.id.seed.species.nights_to_flower
     and nights <= plant.growth.nights_alone_by_morning(credit.gardener)
 }
 
-pub spec fn is_overnight(event: Event, day: Day) -> Bool {
+spec fn is_overnight(event: Event, day: Day) -> Bool {
   event.day == day and event.happening is not :picked(_, _) and has_true_lineage(event.happening)
 }
 
@@ -61,6 +66,49 @@ pub spec fn is_night(
     }
 }
 
+// What one ripe plant may add to the plants and the events, after growing on those `nights`.
+spec fn is_ripening(
+  before: Plot,
+  earlier: [Event],
+  after: Plot,
+  events: [Event],
+  ripe: Occupant,
+  nights: [Waterer],
+  day: Day,
+) -> Bool {
+  after.plants.size >= before.plants.size
+    and events.size >= earlier.size
+    and (every at, plant in after.plants {
+      if at < before.plants.size {
+        plant == before.plants[at]
+      } else {
+        is_newborn(plant, day)
+          and descends_from(plant.id, ripe.id)
+          and (plant.place is :bed(_) or is_full(before.plants))
+          and every gardener in plant.started_by {
+            events.any(event => is_birth(event, gardener, plant.id))
+          }
+      }
+    })
+    and every at, event in events {
+      if at < earlier.size {
+        event == earlier[at]
+      } else {
+        is_overnight(event, day) and credits_ripening(event, before, ripe, nights)
+      }
+    }
+}
+
+// Each credit is for the ripe plant's growth, or for the flower of one that crossed.
+spec fn credits_ripening(event: Event, plot: Plot, ripe: Occupant, nights: [Waterer]) -> Bool {
+  every credit in event.credits {
+    has_part_in(event, credit)
+      and (is_earned(credit, ripe, nights) or any plant in plot.plants {
+        (plant == ripe or plant.growth.stage == :open) and is_for_flower(credit, plant)
+      })
+  }
+}
+
 // Nothing came up, or else one plant did, and its event credits everyone who started it.
 spec fn is_offspring(before: Plot, after: Plot, birth: Event?, day: Day) -> Bool {
   event = birth else return identical(after, before)
@@ -79,35 +127,4 @@ spec fn is_newborn(plant: Occupant, day: Day) -> Bool {
     and plant.id.day == day
     and plant.growth == Growth.new()
     and plant.placed_by is none
-}
-
-proof fn add_event(
-  evening: Plot,
-  earlier: [Event],
-  plot: Plot,
-  events: [Event],
-  event: Event,
-  day: Day,
-) {
-  require is_night(evening, earlier, plot, events, day),
-    is_overnight(event, day),
-    stems_from(event, evening)
-
-  claim is_night(evening, earlier, plot, events + [event], day)
-}
-
-proof fn add_offspring(
-  evening: Plot,
-  earlier: [Event],
-  before: Plot,
-  after: Plot,
-  events: [Event],
-  event: Event,
-  day: Day,
-) {
-  require is_night(evening, earlier, before, events, day),
-    is_offspring(before, after, event, day),
-    stems_from(event, evening)
-
-  claim is_night(evening, earlier, after, events + [event], day)
 }
