@@ -3,8 +3,8 @@ import ../src/action { PlantId }
 import ../src/bed { all_beds }
 import ../src/seed { Color, Seed }
 import ./helpers {
-  bed_at, blue_vine, born_of, exchange, look_at, raise, red_tulip, sow, tend, wild_plants,
-  yellow_daisy,
+  bed_at, blue_vine, born_of, exchange, in_bed, look_at, pot, raise, red_tulip, sow, tend,
+  wild_plants, yellow_daisy,
 }
 
 const orange_tulip = Seed { species: :tulip, color: :orange }
@@ -117,9 +117,9 @@ test "a potted flower opens, but is neither a mother nor a partner" {
   daisy = sow(edit garden, :child, 0, bed_at(1, 0), yellow_daisy)
   _ = garden.water_row(:child, 3, 0)
   expect garden.plants(5).map(plant => plant.stage) == [:open, :open, :seed]
-  expect wild_plants(garden, 5).map(id => look_at(garden, 5, id).place) == [:bed(bed_at(0, 1))]
+  expect wild_plants(garden, 5).map(id => look_at(garden, 5, id).place) == [in_bed(0, 1)]
 
-  _ = garden.move_plant(:child, 4, each(tulip, daisy), :pot)
+  pot(edit garden, :child, 4, each(tulip, daisy))
   expect garden.plants(5).map(plant => plant.stage) == [:open, :open]
   expect wild_plants(garden, 5).is_empty()
 }

@@ -2,8 +2,8 @@ import ../garden { Garden }
 import ../src/action { Day, Gardener }
 import ../src/diary { Care, Entry }
 import ./helpers {
-  bed_at, blue_vine, exchange, garden_of, in_bed, look_at, move_to, raise, red_tulip, sow, tend,
-  vine_and_runner, wild_plants, yellow_daisy,
+  bed_at, blue_vine, exchange, garden_of, in_bed, look_at, move_to, opening_day, raise, red_tulip,
+  sow, tend, vine_and_runner, wild_plants, yellow_daisy,
 }
 
 test "the diary counts the nights that only the other's water covered" {
@@ -213,10 +213,6 @@ test "the diary is the same wherever the app starts counting days" {
 
 type EarlyDay = Day where it <= 15
 
-fn opening_day(garden: Garden) -> Int? {
-  List.filled_by(20, day => garden.plants(u32(day))[0].stage).find(:open)
-}
-
 test "a flower is in the diary just when it would have opened later, or never, without the other" (
   waterings: List<(Gardener, EarlyDay)>,
 ) {
@@ -225,5 +221,6 @@ test "a flower is in the diary just when it would have opened later, or never, w
   for (gardener, day) in waterings { _ = together.water(gardener, day, tulip) }
 
   alone = garden_of(together.actions().filter(action => action.gardener == :child))
-  expect together.diary(:child, 20).is_empty() == (opening_day(together) == opening_day(alone))
+  expect together.diary(:child, 20).is_empty()
+    == (opening_day(together, tulip) == opening_day(alone, tulip))
 }

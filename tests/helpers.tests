@@ -7,6 +7,8 @@ pub const red_tulip = Seed { species: :tulip, color: :red }
 pub const blue_vine = Seed { species: :vine, color: :blue }
 pub const yellow_daisy = Seed { species: :daisy, color: :yellow }
 
+pub const month: List<Day> = List.filled_by(31, day => Day(day))
+
 pub fn bed_at(column: Column, row: Row) -> Bed { Bed { column, row } }
 
 pub fn in_bed(column: Column, row: Row) -> Place { :bed(bed_at(column, row)) }
@@ -32,12 +34,21 @@ pub fn look_at(garden: Garden, day: Day, id: PlantId) -> Plant {
   garden.plants(day).first_where(plant => plant.id == id) else panic("the plant is missing")
 }
 
+// The first day of the month on which a plant of day 0 is open.
+pub fn opening_day(garden: Garden, id: PlantId) -> Day? {
+  month.first_where(day => look_at(garden, day, id).stage == :open)
+}
+
 pub fn places(garden: Garden, day: Day) -> List<Place> {
   garden.plants(day).map(plant => plant.place)
 }
 
 pub fn move_to(edit garden: Garden, gardener: Gardener, day: Day, id: PlantId, bed: Bed) {
   _ = garden.move_plant(gardener, day, id, :bed(bed))
+}
+
+pub fn pot(edit garden: Garden, gardener: Gardener, day: Day, id: PlantId) {
+  _ = garden.move_plant(gardener, day, id, :pot)
 }
 
 // A vine, and the runner that it sends on day 6. It's dry from then on.
@@ -50,6 +61,14 @@ pub fn vine_and_runner(edit garden: Garden, gardener: Gardener, bed: Bed) -> (Pl
 // Waters a plant on each day from `first` to `last`.
 pub fn tend(edit garden: Garden, gardener: Gardener, id: PlantId, first: Day, last: Day) {
   for day in first..=last { _ = garden.water(gardener, day, id) }
+}
+
+pub fn water_on(edit garden: Garden, gardener: Gardener, id: PlantId, days: [Day]) {
+  for day in days { _ = garden.water(gardener, day, id) }
+}
+
+pub fn water_everything(edit garden: Garden, gardener: Gardener, day: Day) {
+  for plant in garden.plants(day) { _ = garden.water(gardener, day, plant.id) }
 }
 
 pub fn wild_plants(garden: Garden, day: Day) -> List<PlantId> {
@@ -65,4 +84,15 @@ pub fn raise(edit garden: Garden, gardener: Gardener, day: Day, bed: Bed, seed: 
   id = sow(edit garden, gardener, day, bed, seed)
   tend(edit garden, gardener, id, day + 1, day + 5)
   id
+}
+
+// A garden, its vine and that vine's runner. The runner comes up on day 13, and is then watered
+// until it opens and spreads on day 19.
+pub fn garden_with_runner() -> (Garden, PlantId, PlantId) {
+  var garden = Garden.new()
+  vine = sow(edit garden, :child, 0, bed_at(0, 0), blue_vine)
+  _ = garden.water(:child, 10, vine)
+  runner = wild_plants(garden, 13)[0]
+  tend(edit garden, :child, runner, 13, 16)
+  (garden, vine, runner)
 }

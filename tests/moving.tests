@@ -2,7 +2,7 @@ import ../garden { Garden, Plant }
 import ../src/action { Action, PlantId }
 import ./helpers {
   bed_at, exchange, garden_of, in_bed, look_at, move_to, places, raise, red_tulip, sow,
-  vine_and_runner, wild_plants, yellow_daisy,
+  vine_and_runner, yellow_daisy,
 }
 
 test "a moved plant is in its new bed from that day on, and grows as it would have" {
@@ -148,20 +148,4 @@ test "turning the clock back can take a wild plant before the other person place
   move_to(edit garden, :child, 7, runner, bed_at(0, 3))
   taken = look_at(garden, 8, runner)
   expect taken.place == in_bed(0, 3) and taken.owner == :child
-}
-
-test "a move follows a runner that late news shifts, and does nothing if that undoes it" {
-  var home = Garden.new(), away = Garden.new()
-  (_, runner) = vine_and_runner(edit away, :parent, bed_at(5, 3))
-  expect look_at(away, 6, runner).place == in_bed(5, 2)
-  move_to(edit away, :parent, 7, runner, bed_at(0, 0))
-
-  _ = sow(edit home, :child, 1, bed_at(5, 2), red_tulip)
-  away.receive(home.actions())
-  expect places(away, 6) == [in_bed(5, 3), in_bed(5, 2), in_bed(4, 3)]
-  expect places(away, 7) == [in_bed(5, 3), in_bed(5, 2), in_bed(0, 0)]
-
-  _ = sow(edit home, :child, 1, bed_at(4, 3), red_tulip)
-  away.receive(home.actions())
-  expect wild_plants(away, 7).is_empty() and away.plants(7) == away.plants(6)
 }

@@ -1,7 +1,7 @@
 import ../garden { Flower, Garden, Refusal }
 import ../src/action { Action, PlantId }
 import ./helpers {
-  bed_at, blue_vine, exchange, garden_of, look_at, red_tulip, sow, tend, yellow_daisy,
+  bed_at, blue_vine, exchange, garden_of, look_at, red_tulip, sow, tend, water_on, yellow_daisy,
 }
 
 // The tulip opens on day 5, and is dry from day 6.
@@ -72,7 +72,7 @@ test "a pick cuts whichever flower its plant has that day, even a later one than
   var (home, tulip) = garden_with_tulip()
   var away = garden_of(home.actions())
   _ = away.pick(:parent, 6, tulip)
-  for day in [6, 9] { _ = away.water(:parent, u32(day), tulip) }
+  water_on(edit away, :parent, tulip, [6, 9])
   _ = home.pick(:child, 12, tulip)
 
   exchange(edit home, edit away)

@@ -1,14 +1,10 @@
 import ../garden { Garden }
-import ../src/action { Day, Gardener, PlantId }
+import ../src/action { PlantId }
 import ../src/bed { all_beds }
 import ../src/seed { Seed }
 import ./helpers {
-  bed_at, exchange, in_bed, look_at, move_to, places, raise, red_tulip, sow, vine_and_runner,
+  bed_at, exchange, in_bed, look_at, move_to, places, pot, raise, red_tulip, sow, vine_and_runner,
   wild_plants, yellow_daisy,
-}
-
-fn pot(edit garden: Garden, gardener: Gardener, day: Day, id: PlantId) {
-  _ = garden.move_plant(gardener, day, id, :pot)
 }
 
 // The child's tulips, in the first `count` beds.

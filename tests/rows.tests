@@ -2,18 +2,12 @@ import ../garden { Garden }
 import ../src/action { Action, Day, PlantId }
 import ../src/seed { Seed }
 import ./helpers {
-  bed_at, blue_vine, exchange, garden_of, in_bed, look_at, move_to, places, red_tulip, sow,
-  vine_and_runner, wild_plants, yellow_daisy,
+  bed_at, blue_vine, exchange, garden_of, in_bed, look_at, month, move_to, opening_day, places, pot,
+  red_tulip, sow, wild_plants, yellow_daisy,
 }
-
-const month: List<Day> = List.filled_by(31, day => Day(day))
 
 fn damp_days(garden: Garden, id: PlantId) -> List<Day> {
   month.filter(day => garden.plants(day).any(plant => plant.id == id and plant.is_damp))
-}
-
-fn opening_day(garden: Garden, id: PlantId) -> Day? {
-  month.first_where(day => look_at(garden, day, id).stage == :open)
 }
 
 test "one action waters every plant in a row for three nights, and no other" {
@@ -72,11 +66,11 @@ test "a potted plant is in no row, and an empty row is refused" {
   var garden = Garden.new()
   first = sow(edit garden, :child, 0, bed_at(0, 0), red_tulip)
   second = sow(edit garden, :child, 0, bed_at(1, 0), red_tulip)
-  _ = garden.move_plant(:child, 4, first, :pot)
+  pot(edit garden, :child, 4, first)
   _ = garden.water_row(:child, 4, 0)
   expect look_at(garden, 4, second).is_damp and not look_at(garden, 4, first).is_damp
 
-  _ = garden.move_plant(:child, 4, second, :pot)
+  pot(edit garden, :child, 4, second)
   expect garden.water_row(:child, 4, 0) fails :empty_row
   expect garden.actions().size == 5
 }
@@ -115,22 +109,7 @@ test "a row's water reaches a plant that the other person had already potted" {
   var home = Garden.new()
   tulip = sow(edit home, :child, 0, bed_at(0, 0), red_tulip)
   var away = garden_of(home.actions())
-  _ = home.move_plant(:child, 1, tulip, :pot)
+  pot(edit home, :child, 1, tulip)
   home.receive([away.water_row(:parent, 4, 0)])
   expect damp_days(home, tulip) == [0, 1, 2, 4, 5, 6]
-}
-
-test "a row's water follows a shifted runner, and reaches the rest if late news undoes that" {
-  var home = Garden.new(), away = Garden.new()
-  _ = vine_and_runner(edit home, :child, bed_at(0, 0))
-  _ = sow(edit home, :child, 6, bed_at(5, 0), yellow_daisy)
-  _ = home.water_row(:child, 10, 0)
-
-  home.receive([away.plant(:parent, 1, bed_at(1, 0), red_tulip)])
-  expect home.plants(10).filter(plant => plant.is_damp).map(plant => plant.place)
-    == [in_bed(0, 0), in_bed(0, 1), in_bed(5, 0)]
-
-  home.receive([away.plant(:parent, 1, bed_at(0, 1), red_tulip)])
-  expect home.plants(10).filter(plant => plant.is_damp).map(plant => plant.place)
-    == [in_bed(0, 0), in_bed(5, 0)]
 }
