@@ -3,7 +3,7 @@
 // library keeps counters.
 
 import ../garden { Garden, Plant }
-import ../src/action { Action, Birth, Day, Gardener, Lineage, Origin, PlantId, Planting }
+import ../src/action { Action, Birth, Day, Deed, Gardener, Lineage, Origin, PlantId, Planting }
 import ../src/bed { Bed, Destination, Place }
 import ../src/diary { Care, Entry, Happening }
 import ../src/growth { Stage }
@@ -123,6 +123,17 @@ pub fn meant_among(names: [PlantId], id: PlantId) -> Int? {
 
   in_its_place = try young.get(birth.number)
   if in_its_place.day < id.day { names.find(in_its_place) } else { none }
+}
+
+// The same deed, with the names that its plants have now. Late news may have left it none.
+pub fn as_meant(deed: Deed, names: [PlantId]) -> Deed? {
+  match deed {
+    :plant(_, _) => deed
+    :water(id) => :water(names[try meant_among(names, id)])
+    :pick(id) => :pick(names[try meant_among(names, id)])
+    :move(id, to) => :move(names[try meant_among(names, id)], to)
+    :water_row(ids) => :water_row(ids.filter_map(id => names[try meant_among(names, id)]))
+  }
 }
 
 fn mother_and_color(id: PlantId) -> (Lineage, Color)? {
