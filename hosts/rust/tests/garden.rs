@@ -1,23 +1,18 @@
+//! The library's calls, answers and refusals, as a Rust app sees them.
+
+mod common;
+
+use common::{bed_number, garden_of, moving, picking, planting, row_watering, sown_by, watering};
+use common::{Outcome, CORNER, RED_TULIP};
 use std::mem::discriminant;
+use stet_garden::Gardener::{Child, Parent};
 use stet_garden::{
-    stet, Action, Bed, Color, Deed, Destination, Garden, Gardener, Origin, Place, PlantId, Refusal,
-    Seed, Species,
+    stet, Bed, Color, Deed, Destination, Garden, Origin, Place, PlantId, Refusal, Seed, Species,
 };
-use Gardener::{Child, Parent};
-
-type Outcome = Result<(), Box<dyn std::error::Error>>;
-
-const CORNER: Bed = Bed { column: 0, row: 0 };
-const RED_TULIP: Seed = Seed { species: Species::Tulip, color: Color::Red };
-
-fn planting(gardener: Gardener, day: u32, bed: Bed) -> Action {
-    let deed = Deed::Plant { bed, seed: RED_TULIP };
-    Action { day, turn: 0, gardener, deed }
-}
 
 #[test]
 fn order_and_duplicates_change_nothing() -> Outcome {
-    let actions = [planting(Parent, 1, CORNER), planting(Child, 2, CORNER)];
+    let actions = [planting(Parent, 1, CORNER, RED_TULIP), planting(Child, 2, CORNER, RED_TULIP)];
     let mut garden = Garden::new()?;
     garden.receive(&actions[1..])?;
     garden.receive(&actions)?;
@@ -27,8 +22,8 @@ fn order_and_duplicates_change_nothing() -> Outcome {
 
 #[test]
 fn a_bed_outside_the_garden_rejects_its_whole_message() -> Outcome {
-    let good = planting(Child, 1, CORNER);
-    let bad = planting(Child, 2, Bed { column: 6, row: 0 });
+    let good = planting(Child, 1, CORNER, RED_TULIP);
+    let bad = planting(Child, 2, Bed { column: 6, row: 0 }, RED_TULIP);
     let mut garden = Garden::new()?;
     assert!(garden.receive(&[good, bad]).is_err());
     assert_eq!(garden.actions()?, []);
@@ -41,10 +36,11 @@ fn a_row_that_names_a_plant_outside_the_garden_rejects_its_whole_message() -> Ou
     let first = garden.plant(Child, 0, &CORNER, &RED_TULIP)?;
     let tulip = garden.plants(0)?.remove(0).id;
     let outside = PlantId { bed: Bed { column: 6, row: 0 }, ..tulip.clone() };
-    let deed = Deed::WaterRow(vec![tulip.clone(), outside]);
-    let bad = Action { day: 3, turn: 0, gardener: Parent, deed };
+    let bad = row_watering(Parent, 3, 0, &[tulip.clone(), outside]);
 
-    assert!(garden.receive(&[planting(Parent, 1, Bed { column: 5, row: 3 }), bad]).is_err());
+    assert!(garden
+        .receive(&[planting(Parent, 1, Bed { column: 5, row: 3 }, RED_TULIP), bad])
+        .is_err());
     assert_eq!(garden.actions()?, [first]);
     assert!(!garden.plants(3)?[0].is_damp);
     assert_eq!(garden.water(Child, 3, &tulip)?.turn, 0);
@@ -134,8 +130,8 @@ fn a_move_to_a_bed_outside_the_garden_is_rejected_as_a_planting_is() -> Outcome 
     let for_move = garden.move_plant(Child, 1, &plant, &to).unwrap_err();
     assert_eq!(discriminant(&for_move), discriminant(&for_planting));
 
-    let bad = Action { day: 1, turn: 0, gardener: Child, deed: Deed::Move { plant, to } };
-    assert!(garden.receive(&[planting(Parent, 1, CORNER), bad]).is_err());
+    let bad = moving(Child, 1, 0, &plant, to);
+    assert!(garden.receive(&[planting(Parent, 1, CORNER, RED_TULIP), bad]).is_err());
     assert_eq!(garden.actions()?, [first]);
     Ok(())
 }
@@ -180,20 +176,16 @@ fn three_busy_years_arrive_backward() -> Outcome {
     let mut actions = Vec::new();
     for day in 0..DAYS {
         for gardener in [Child, Parent] {
-            let bed = Bed { column: (day % 6).into(), row: (day / 6 % 4).into() };
-            let origin = Origin::Sown { gardener, turn: 0 };
-            let id = PlantId { day, origin, bed, seed: RED_TULIP };
-            actions.push(planting(gardener, day, bed));
-            for age in 1..=9 {
-                let deed = if age < 9 { Deed::Water(id.clone()) } else { Deed::Pick(id.clone()) };
-                actions.push(Action { day: day + age, turn: age, gardener, deed });
-            }
+            let sowing = planting(gardener, day, bed_number(day), RED_TULIP);
+            let tulip = sown_by(&sowing);
+            actions.push(sowing);
+            actions.extend((1..9).map(|age| watering(gardener, day + age, age, &tulip)));
+            actions.push(picking(gardener, day + 9, 9, &tulip));
         }
     }
     actions.reverse();
 
-    let mut garden = Garden::new()?;
-    garden.receive(&actions)?;
+    let garden = garden_of(&actions)?;
     let plants = garden.plants(u32::MAX)?;
     let sown = plants.iter().filter(|plant| matches!(plant.id.origin, Origin::Sown { .. })).count();
     assert_eq!(sown, 2 * DAYS as usize);

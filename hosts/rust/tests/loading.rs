@@ -1,10 +1,11 @@
 //! A long history loads about as fast in any order as it does oldest first.
 
+mod common;
+
+use common::{planting, sown_by, watering, Outcome, CORNER, RED_TULIP};
 use std::hash::{DefaultHasher, Hash, Hasher};
 use std::time::{Duration, Instant};
-use stet_garden::{Action, Bed, Color, Deed, Garden, Gardener, Origin, PlantId, Seed, Species};
-
-type Outcome<T = ()> = Result<T, Box<dyn std::error::Error>>;
+use stet_garden::{Action, Garden, Gardener};
 
 /// Three years, in which each gardener waters 60 plants a day.
 fn history() -> Vec<Action> {
@@ -12,13 +13,8 @@ fn history() -> Vec<Action> {
     for day in 1..=3 * 365 {
         for turn in 0..60 {
             for gardener in [Gardener::Child, Gardener::Parent] {
-                let deed = Deed::Water(PlantId {
-                    day: 0,
-                    origin: Origin::Sown { gardener, turn },
-                    bed: Bed { column: 0, row: 0 },
-                    seed: Seed { species: Species::Tulip, color: Color::Red },
-                });
-                actions.push(Action { day, turn, gardener, deed });
+                let tulip = sown_by(&Action { turn, ..planting(gardener, 0, CORNER, RED_TULIP) });
+                actions.push(watering(gardener, day, turn, &tulip));
             }
         }
     }

@@ -1,34 +1,27 @@
 //! Watering every plant of a garden with many pots, one call each, doesn't freeze the app.
 
+mod common;
+
+use common::{bed_number, garden_of, moving, planting, sown_by, watering, Outcome};
 use std::time::{Duration, Instant};
 use stet_garden::Gardener::{Child, Parent};
 use stet_garden::Species::{Daisy, Sunflower, Tulip, Vine};
-use stet_garden::{Action, Bed, Color, Deed, Destination, Garden, Origin, PlantId, Seed};
-
-type Outcome<T = ()> = Result<T, Box<dyn std::error::Error>>;
-
-fn bed_number(number: u32) -> Bed {
-    Bed { column: (number % 6).into(), row: (number / 6 % 4).into() }
-}
+use stet_garden::{Color, Destination, Garden, Seed};
 
 /// For two years, the child plants a seed a day, and waters each planting every third day.
 fn a_seed_a_day() -> Outcome<Garden> {
     let mut actions = Vec::new();
     for day in 0..730 {
         let species = [Daisy, Tulip, Sunflower, Vine][day as usize % 4];
-        let (bed, seed) = (bed_number(day), Seed { species, color: Color::Red });
-        let id = PlantId { day, origin: Origin::Sown { gardener: Child, turn: 0 }, bed, seed };
-        actions.push(Action { day, turn: 0, gardener: Child, deed: Deed::Plant { bed, seed } });
+        let sowing = planting(Child, day, bed_number(day), Seed { species, color: Color::Red });
+        let plant = sown_by(&sowing);
+        actions.push(sowing);
         for later in (day + 3..730).step_by(3) {
-            let deed = Deed::Water(id.clone());
-            actions.push(Action { day: later, turn: day + 1, gardener: Child, deed });
+            actions.push(watering(Child, later, day + 1, &plant));
         }
     }
     assert_eq!(actions.len(), 89_182);
-
-    let mut garden = Garden::new()?;
-    garden.receive(&actions)?;
-    Ok(garden)
+    garden_of(&actions)
 }
 
 /// For a year, the child waters two rows of vines, and pots each runner on the day that it comes up.
@@ -43,8 +36,7 @@ fn potted_runners() -> Outcome<Garden> {
         garden.water_row(Child, day, 3)?;
         let runners = garden.plants(day)?.into_iter().filter(|plant| plant.id.day == day);
         for (turn, runner) in (2..).zip(runners) {
-            let deed = Deed::Move { plant: runner.id, to: Destination::Pot };
-            garden.receive(&[Action { day, turn, gardener: Child, deed }])?;
+            garden.receive(&[moving(Child, day, turn, &runner.id, Destination::Pot)])?;
         }
     }
     Ok(garden)
@@ -62,8 +54,7 @@ fn expect_quick_visit(garden: &mut Garden, today: u32) -> Outcome {
     let start = Instant::now();
     for (turn, plant) in (first_turn..).zip(plants) {
         let action = garden.water(Child, today, &plant.id)?;
-        let deed = Deed::Water(plant.id);
-        assert_eq!(action, Action { day: today, turn, gardener: Child, deed });
+        assert_eq!(action, watering(Child, today, turn, &plant.id));
         assert!(start.elapsed() < limit, "only {turn} plants were watered in {limit:?}");
 
         // Nor may mail that brings nothing new slow it down.
@@ -85,8 +76,7 @@ fn after_two_years_of_a_seed_a_day() -> Outcome {
 fn whatever_is_in_the_pots_and_whatever_the_date() -> Outcome {
     for history in [a_seed_a_day()?.actions()?, potted_runners()?.actions()?] {
         for (today, sown_today) in [(360, 0), (360, 100), (800, 0), (u32::MAX, 500)] {
-            let mut garden = Garden::new()?;
-            garden.receive(&history)?;
+            let mut garden = garden_of(&history)?;
             for number in 0..sown_today {
                 let seed = Seed { species: Tulip, color: Color::White };
                 garden.plant(Parent, today, &bed_number(number), &seed)?;
