@@ -288,7 +288,12 @@ export fn Garden.plants(self, today: Day) -> List<Plant> {
     every bed: Bed { result.any(plant => plant.place == :bed(bed)) }
   }
 
-  @plot_on(today).plants.map(as_shown)
+  plot = @plot_on(today)
+  shown = plot.plants.map(as_shown)
+
+  // So the evidence here is the replay's. Without this step, the proof takes a long search.
+  prove names_of(shown) == plot.names()
+  shown
 }
 
 // What the other gardener's care has made possible up to today, oldest first. Late news can rewrite

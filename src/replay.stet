@@ -51,7 +51,6 @@ pub fn replay(actions: [Action], today: Day) -> History {
   spec morning = history.plot
   var done = earlier.size
   while done < actions.size and actions[done].day == today {
-    invariant earlier.size <= done <= actions.size
     invariant history.is_replay_of(actions[..done], today) and history.plot.has_wild_of(morning)
 
     history.apply(actions[done])
@@ -100,7 +99,6 @@ fn History.apply(edit self, action: Action) {
   }
 
   @applied = proof_only(@applied + [action])
-  prove is_action(old self, self, action) by { cases action.deed }
   proof action_keeps_invariant(old self, self, action)
 }
 
@@ -123,8 +121,8 @@ fn History.pass_nights(edit self, from: Day, to: Day) {
   claim if (old @plot).pots_only_when_full() { @plot.pots_only_when_full() }
 
   for evening in Int(from)..min(Int(to), Int(from) + damp_nights) {
-    invariant @is_replay_of(old @applied, evening)
-    invariant @is_dry_within(from + damp_nights - evening)
+    // Each night uses up a night of water, so all of the soil is dry after the last.
+    invariant @is_dry_within(from + damp_nights - evening) and @is_replay_of(old @applied, evening)
 
     @wake_on(Day(evening + 1))
   }

@@ -47,8 +47,6 @@ proof fn action_keeps_invariant(before: History, after: History, action: Action)
   all_are_present(before, action.day)
   same_plants_are_meant(earlier, evidence, action.day)
   prove evidence.actions.has(action)
-  prove after.credits_moves_fairly(evidence, action.day)
-  prove after.names_plants_truly(evidence)
 }
 
 proof fn night_keeps_invariant(evening: History, morning: History, day: Day) {

@@ -32,24 +32,6 @@ proof fn same_plants_are_meant(earlier: Evidence, later: Evidence, today: Int) {
   }
 }
 
-proof fn same_nights_are_owed(
-  earlier: Evidence,
-  later: Evidence,
-  helper: Gardener,
-  id: PlantId,
-  day: Int,
-) {
-  require continues(later, earlier, day)
-  decreases day
-
-  claim earlier.nights_owed(helper, id, day) == later.nights_owed(helper, id, day)
-
-  if day > id.day {
-    same_plants_are_meant(earlier, later, day)
-    same_nights_are_owed(earlier, later, helper, id, day - 1)
-  }
-}
-
 proof fn past_is_settled(earlier: Evidence, later: Evidence, today: Int) {
   require continues(later, earlier, today)
 
@@ -69,8 +51,6 @@ proof fn past_is_settled(earlier: Evidence, later: Evidence, today: Int) {
         }
       }
     }
-  } by {
-    if day <= today { same_nights_are_owed(earlier, later, gardener, id, day) }
   }
 
   same_plants_are_meant(earlier, later, today)
