@@ -53,14 +53,16 @@ pub spec fn accounts_for(plant: Occupant, credit: Credit) -> Bool {
   }
 }
 
-// A credit for water also counts just those of the nights that had only its gardener's.
+// The plant accounts for the credit, and one for water counts just those of the `nights` that had
+// only its gardener's.
 pub spec fn is_earned(credit: Credit, plant: Occupant, nights: [Waterer]) -> Bool {
   if not accounts_for(plant, credit) { return false }
   :watered(_, count) = credit.care else return true
   1 <= count == nights.count(waterer => waterer == :only(credit.gardener))
 }
 
-// A credit for water is also for no more nights than the plant has had from that gardener alone.
+// The plant accounts for the credit, and one for water is for no more nights than a flower takes,
+// or than the plant has had from that gardener alone.
 pub spec fn is_for_flower(credit: Credit, plant: Occupant) -> Bool {
   accounts_for(plant, credit)
     and if credit.care is :watered(_, nights) {
